@@ -1,0 +1,19 @@
+# Notes
+
+## Open questions
+- **What is the real processor?** SPEC.md calls it invented and doesn't describe it, so this project
+  defines one, with its image format, in README.md.
+- **Does the budget cover everything that's added?** It's taken to cover the checks alone. Updates
+  and adjustments can't be left out, so they only have to fit in code memory.
+- **When is a wrong jump noticed in time?** It's taken to be unnoticed if the program can write to a
+  device, halt, return or loop forever before a check trips.
+
+## Rules that must always hold
+1. A legal path never trips a check.
+2. Every block has a different signature.
+3. Each block that writes to a device is checked before it writes, or the build is refused for lack
+   of space.
+4. Added instructions never disturb the program's registers or flags, so the hardened program does
+   what the original did.
+5. The checks never cost more than the budget.
+6. No wrong jump between blocks that could go unnoticed is missing from the list.
