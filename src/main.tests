@@ -1,0 +1,23 @@
+// These tests run the real main on a simulated machine.
+import server/scenarios { CommandResult, run_command, write_file }
+
+fn with_tool(scene: fn()) { scenarios.run(main, autostart: false, scene) }
+
+fn refusal(exit_code: u8, message: Str) -> CommandResult {
+  CommandResult { exit_code, stderr: "astray: {message}\n" }
+}
+
+test "list prints an image, or says what's wrong with it" with scenarios {
+  with_tool(() => {
+    write_file("good", [0x01, 0x20, 7, 1, 0x27, 0, 0, 0])
+    expect run_command("list good")
+      == CommandResult { stdout: "set r2, 263       ; 0\nhalt              ; 1\n" }
+
+    write_file("short", [0x27])
+    expect run_command("list short") == refusal(1, "the image ends in the middle of an instruction")
+    write_file("long", List.filled(262_148, u8(0)))
+    expect run_command("list long")
+      == refusal(1, "the image is larger than code memory, which holds 262144 bytes")
+    expect run_command("list missing") == refusal(2, "\"missing\": no such file or folder")
+  })
+}
