@@ -1,5 +1,5 @@
 // These tests run the real main on a simulated machine.
-import server/scenarios { CommandResult, run_command, write_file }
+import server/scenarios { CommandResult, read_file_bytes, run_command, write_file }
 
 fn with_tool(scene: fn()) { scenarios.run(main, autostart: false, scene) }
 
@@ -19,5 +19,19 @@ test "list prints an image, or says what's wrong with it" with scenarios {
     expect run_command("list long")
       == refusal(1, "the image is larger than code memory, which holds 262144 bytes")
     expect run_command("list missing") == refusal(2, "\"missing\": no such file or folder")
+  })
+}
+
+test "assemble writes an image, but not after a mistake or over its source" with scenarios {
+  with_tool(() => {
+    write_file("bad.s", "halt\nlaunch")
+    expect run_command("assemble bad.s -o out") == refusal(1, "line 2: there's no such operation")
+    expect read_file_bytes("out") is none
+
+    write_file("good.s", "halt")
+    expect run_command("assemble good.s -o ./good.s")
+      == refusal(2, "the output would replace the input")
+    expect run_command("assemble good.s -o out") == CommandResult {}
+    expect read_file_bytes("out") == [0x27, 0, 0, 0]
   })
 }
