@@ -4,18 +4,27 @@ import io
 import system
 import ./assembler
 import ./isa { Instruction }
+import ./machine { Stray }
 
 // Hardens a program against jumps that go astray.
 type Command =
   | assemble(source: cli.File, Assemble)  // turn assembly into an image
   | list(image: cli.File)                 // print an image as assembly
+  | run(image: cli.File, Run)             // simulate an image, and print its device writes
 
 data Assemble {
   out: cli.File,  // where to write the image
 }
 
+data Run {
+  readings: List<u16>,      // what the next read gives. Repeat this for each read
+  steps: Size = 1_000_000,  // stop after this many instructions
+  stray: (u16, u16)?,       // jump to TO the first time that the instruction at FROM has run
+}
+
 Command is cli.Cli
 Assemble is cli.Cli { out as "-o --out IMAGE" }
+Run is cli.Cli { readings as "-r --reading N", stray as "--stray FROM TO" }
 
 type Misuse = output_is_input
 
@@ -32,10 +41,28 @@ fn assemble(source: Path, out: Path) {
   io.save(out, isa.encode(assembler.assemble(io.read_text(source))))
 }
 
+fn simulate_image(image: Path, options: Run) -> u8 {
+  code = read_image(image)
+  stray = options.stray.map(((from, to)) => Stray { from, to })
+  var exit_code: u8 = 0
+  io.with_stdout(print => {
+    ending = machine.run(code, options.readings, options.steps, stray, write => {
+      print("device {write.device} <- {write.value}\n")
+    })
+
+    if stray is not none and not ending.has_strayed { print("the stray jump never happened\n") }
+    print("{ending.stop.message} at address {ending.address}\n")
+    if ending.stop.is_fault { exit_code = 3 }
+  })
+
+  exit_code
+}
+
 fn perform(command: Command) -> u8 {
   match command {
     :assemble(source, options) => assemble(source.path(), options.out.path())
     :list(image) => io.write_stdout(isa.listing(read_image(image.path())))
+    :run(image, options) => return simulate_image(image.path(), options)
   }
 
   0

@@ -35,3 +35,18 @@ test "assemble writes an image, but not after a mistake or over its source" with
     expect read_file_bytes("out") == [0x27, 0, 0, 0]
   })
 }
+
+test "run prints the writes and the ending, and exits with 3 after a fault" with scenarios {
+  with_tool(() => {
+    write_file("echo.s", "read r0, 1\nwrite r0, 2\njmp 0")
+    expect run_command("assemble echo.s -o echo") == CommandResult {}
+    expect run_command("run echo -r 7 -r 8") == CommandResult {
+      stdout: "device 2 <- 7\ndevice 2 <- 8\nran out of readings at address 0\n",
+    }
+
+    expect run_command("run echo -r 7 --stray 0 9")
+      == CommandResult { exit_code: 3, stdout: "left the image at address 9\n" }
+    expect run_command("run echo -r 7 --steps 1 --stray 2 9")
+      == CommandResult { stdout: "the stray jump never happened\nran out of steps at address 1\n" }
+  })
+}

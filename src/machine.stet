@@ -1,0 +1,136 @@
+// A simulator of the processor. It defines what each instruction means.
+import ./isa { Instruction, Op }
+
+pub const memory_words = 1024
+pub const max_call_depth = 64
+
+pub table Stop    | message: Str                  | is_fault: Bool {
+  halted          | "halted"                      | false
+  out_of_readings | "ran out of readings"         | false
+  out_of_steps    | "ran out of steps"            | false
+  check_tripped   | "a check tripped"             | true
+  outside_image   | "left the image"              | true
+  outside_memory  | "reached outside data memory" | true
+  stack_full      | "called too deep"             | true
+  stack_empty     | "returned with no caller"     | true
+}
+
+pub data Write { device: u16, value: u16 }
+
+// What one instruction shows to the outside world.
+pub type Event = quiet | wrote(Write) | stopped(Stop)
+
+// All that a program computes with. Code addresses are never in here, so code can be moved.
+pub data State {
+  registers: [u16; isa.register_count] = [0; isa.register_count],
+  zero: Bool = false,
+  carry: Bool = false,
+  memory: [u16; memory_words] = [0; memory_words],
+  readings_used: Size = 0,
+}
+
+// The defaults are the processor as it is after a reset.
+pub data Machine { address: Size = 0, stack: List<Size> = [], state: State = State {} }
+
+// Runs one instruction. If that stops the machine, its address stays where it was.
+pub fn Machine.step(edit self, code: [Instruction], readings: [u16]) -> Event {
+  instruction = code.get(@address) else return :stopped(:outside_image)
+  match instruction.op.flow {
+    :continues => {
+      event = @state.execute(instruction, readings)
+      if event is not :stopped(_) { @address += 1 }
+      return event
+    }
+    :branches => {
+      if @state.takes_branch(instruction.op) { @address = instruction.value } else { @address += 1 }
+    }
+    :jumps => @address = instruction.value
+    :calls => {
+      if @stack.size >= max_call_depth { return :stopped(:stack_full) }
+      @stack.push(@address + 1)
+      @address = instruction.value
+    }
+    :returns => @address = @stack.pop() else return :stopped(:stack_empty)
+    :halts => return :stopped(:halted)
+  }
+
+  :quiet
+}
+
+fn State.takes_branch(self, op: Op) -> Bool {
+  match op {
+    :jz => @zero
+    :jnz => not @zero
+    :jc => @carry
+    :jnc => not @carry
+    else => panic("only these four branch")
+  }
+}
+
+// Does an instruction's work on the registers, flags, memory and devices.
+fn State.execute(edit self, instruction: Instruction, readings: [u16]) -> Event {
+  Instruction { op, a, b, value } = instruction
+  left = @registers[a]
+  right = if op.operands.has_b { @registers[b] } else { value }
+  match op {
+    :set | :mov => @registers[a] = right
+    :xori => @registers[a] = left ^ right
+    :load => @registers[a] = @memory.get(right) else return :stopped(:outside_memory)
+    :store => {
+      if right >= memory_words { return :stopped(:outside_memory) }
+      @memory[right] = left
+    }
+    :read => {
+      @registers[a] = readings.get(@readings_used) else return :stopped(:out_of_readings)
+      @readings_used += 1
+    }
+    :write => return :wrote(Write { device: value, value: left })
+    :check => if left != value { return :stopped(:check_tripped) }
+    :add | :addi => @registers[a] = @set_flags(left +% right, left +% right < left)
+    :sub => @registers[a] = @set_flags(left -% right, left < right)
+    :cmp | :cmpi => _ = @set_flags(left -% right, left < right)
+    :andr => @registers[a] = @set_flags(left & right, false)
+    :orr => @registers[a] = @set_flags(left | right, false)
+    :shr => @registers[a] = @set_flags(left >> 1, (left & 1) == 1)
+    :jmp | :jz | :jnz | :jc | :jnc | :call | :ret | :halt => {}
+  }
+
+  :quiet
+}
+
+fn State.set_flags(edit self, answer: u16, carry: Bool) -> u16 {
+  @zero = answer == 0
+  @carry = carry
+  answer
+}
+
+// A wrong jump: the first time that the instruction at `from` has run, the next is the one at `to`.
+pub data Stray { from: u16, to: u16 }
+
+pub data Ending { stop: Stop, address: Size, has_strayed: Bool }
+
+// Runs a program from a reset.
+pub fn run<E>(
+  code: [Instruction],
+  readings: [u16],
+  max_steps: Size,
+  stray: Stray?,
+  on_write: fn(Write) fails E,
+) -> Ending {
+  var machine = Machine {}, has_strayed = false
+  for _ in 0..max_steps {
+    address = machine.address
+    match machine.step(code, readings) {
+      :quiet => {}
+      :wrote(write) => on_write(write)
+      :stopped(stop) => return Ending { stop, address, has_strayed }
+    }
+
+    if stray is some(jump) and jump.from == address and not has_strayed {
+      machine.address = jump.to
+      has_strayed = true
+    }
+  }
+
+  Ending { stop: :out_of_steps, address: machine.address, has_strayed }
+}

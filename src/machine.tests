@@ -1,0 +1,70 @@
+import ./assembler { assemble }
+
+// Returns the values that a program writes, and how it stops.
+fn outcome(source: Str, readings: [u16] = [], stray: Stray? = none) -> (List<u16>, Stop) {
+  var values = List<u16>()
+  ending = run(assemble(source), readings, 1000, stray, write => values.push(write.value))
+  (values, ending.stop)
+}
+
+test "each operation's answer and flags" {
+  // Each case has an instruction, r1 and r2 before it, and then r1, zero and carry after it.
+  cases: List<(Text, u16, u16, u16, Bool, Bool)> = [
+    ("add r1, r2", 2, 3, 5, false, false),
+    ("add r1, r2", 65_535, 1, 0, true, true),
+    ("addi r1, 65535", 5, 0, 4, false, true),
+    ("sub r1, r2", 2, 3, 65_535, false, true),
+    ("cmp r1, r2", 3, 3, 3, true, false),
+    ("cmpi r1, 4", 3, 0, 3, false, true),
+    ("andr r1, r2", 12, 10, 8, false, false),
+    ("orr r1, r2", 12, 10, 14, false, false),
+    ("shr r1", 1, 0, 0, true, true),
+  ]
+  for (line, first, second, answer, zero, carry) in cases {
+    var machine = Machine { state: State { zero: not zero, carry: not carry } }
+    machine.state.registers[1] = first
+    machine.state.registers[2] = second
+    expect machine.step(assemble(line), []) == :quiet
+    expect (machine.state.registers[1], machine.state.zero, machine.state.carry)
+      == (answer, zero, carry)
+  }
+}
+
+test "only arithmetic changes the flags" (zero: Bool, carry: Bool) {
+  code = assemble(
+    "set r1, 6\nmov r2, r1\nxori r2, 3\ncheck r2, 5\nstore r2, r1\nload r3, r1\nread r4, 0"
+  )
+  var machine = Machine { state: State { zero, carry } }
+  for _ in code {
+    expect machine.step(code, [9]) == :quiet
+    expect machine.state.zero == zero and machine.state.carry == carry
+  }
+
+  expect machine.state.registers[..5] == [0, 6, 5, 5, 9]
+}
+
+test "each branch follows its flag" (zero: Bool, carry: Bool) {
+  for (name, is_taken) in [("jz", zero), ("jnz", not zero), ("jc", carry), ("jnc", not carry)] {
+    var machine = Machine { state: State { zero, carry } }
+    _ = machine.step(assemble("{name} 7"), [])
+    expect machine.address == if is_taken { 7 } else { 1 }
+  }
+}
+
+test "calls nest, and each way to stop" {
+  expect outcome("call f\nhalt\nf: call g\ng: read r0, 0\nwrite r0, 0\nret", [4, 5])
+    == ([4, 5], :halted)
+  expect outcome("read r0, 0").1 == :out_of_readings
+  expect outcome("jmp 0").1 == :out_of_steps
+  expect outcome("check r0, 1").1 == :check_tripped
+  expect outcome("jmp 1").1 == :outside_image
+  expect outcome("set r0, 1024\nload r1, r0").1 == :outside_memory
+  expect outcome("set r0, 1024\nstore r1, r0").1 == :outside_memory
+  expect outcome("write r0, 0\ncall 0") == (List.filled(65, u16(0)), :stack_full)
+  expect outcome("ret").1 == :stack_empty
+}
+
+test "a stray jump happens once" {
+  source = "addi r0, 1\nwrite r0, 0\nhalt"
+  expect outcome(source, [], Stray { from: 1, to: 0 }) == ([1, 2], :halted)
+}
