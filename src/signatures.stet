@@ -1,0 +1,69 @@
+// Chooses what the signature register holds at each place in the program.
+import ./blocks { Block }
+
+pub data Signature {
+  inside: u16,     // the block's own signature
+  arriving: u16,   // what every route into the block has to bring
+  returning: u16,  // what every `ret` of the block's routine has to leave
+}
+
+// Hands out each nonzero value once. Zero is kept for the reset.
+type Supply { used: Size = 0 }
+
+// Every value goes with a different instruction of the hardened image, so an image that fits in
+// code memory can't use them all up.
+fn Supply.fresh(edit self) -> u16 {
+  @used += 1
+  scatter(u16(@used))
+}
+
+// Small neighboring numbers would often cancel each other out after a wrong jump.
+fn scatter(number: u16) -> u16 {
+  claim result *% 0x7787 == number by bits  // It can be undone, so no two numbers collide.
+
+  number *% 0x9e37
+}
+
+pub fn assign(blocks: [Block]) -> List<Signature> {
+  var supply = Supply {}, signatures = List<Signature>()
+  for _ in blocks {
+    inside = supply.fresh()
+    signatures.push(Signature { inside, arriving: inside, returning: 0 })
+  }
+
+  var returning = List.filled(blocks.size, u16(0))
+  for block in blocks {
+    routine = match block.exit {
+      :returns => block.routine
+      :calls => blocks[callee(block)].routine
+      else => continue
+    }
+
+    if returning[routine] == 0 { returning[routine] = supply.fresh() }
+  }
+
+  // A block with one route in takes what that route brings, and needs no adjustment.
+  for index, block in blocks {
+    inside = signatures[index].inside
+    signatures[index].returning = returning[block.routine]
+    if block.target is some(target) { signatures[target].arriving = inside }
+    if block.next is some(next) {
+      signatures[next].arriving = if block.exit == :calls {
+        returning[blocks[callee(block)].routine]
+      } else {
+        inside
+      }
+    }
+  }
+
+  // A merge gets a value of its own. Borrowing one route's signature would save an adjustment, but
+  // the other routes could then stray into that route's block unnoticed.
+  for index in 1..blocks.size {
+    if blocks[index].is_merge() { signatures[index].arriving = supply.fresh() }
+  }
+
+  signatures[0].arriving = 0
+  signatures
+}
+
+fn callee(block: Block) -> Size { block.target else panic("a call has a target") }

@@ -1,0 +1,147 @@
+// Writes the hardened code. Each block becomes:
+//
+//   xori    the update, from the value that arrives to the block's signature
+//   ...     its own instructions, with a check before any that were chosen for one
+//   xori    an adjustment, if it leaves for a merge or returns
+//
+// A branch can't adjust for both of its ways at once. So one that names a merge is sent through a
+// detour after the last block, which adjusts and then jumps there.
+import ./blocks { Block }
+import ./isa { Instruction, Register }
+import ./signatures { Signature }
+
+pub type Role = original | update | adjustment | detour_jump | check
+
+// What's known about one address of the hardened code, just before its instruction runs.
+pub data Note {
+  role: Role,
+  block: Size,
+  origin: Size,    // the address of the next original instruction that will run
+  expected: u16,   // what the signature register holds on any legal path
+  returning: u16,  // what it will hold when this routine returns
+}
+
+pub data Hardened {
+  code: List<Instruction>,
+  notes: List<Note>,  // one for each instruction
+  register: Register,
+  signatures: List<u16>,  // one for each block
+}
+
+// The number of instructions that `weave` writes, apart from checks.
+pub fn size_without_checks(blocks: [Block]) -> Int {
+  blocks.sum(block => {
+    var added = 1
+    if block.exit == :returns { added += 1 }
+    if block.next is some(next) and blocks[next].is_merge() { added += 1 }
+    if block.target is some(target) and blocks[target].is_merge() {
+      added += if block.exit == :branches { 2 } else { 1 }
+    }
+
+    block.end - block.start + added
+  })
+}
+
+type Weaver {
+  register: Register,
+  signatures: List<Signature>,
+  code: List<Instruction> = [],
+  notes: List<Note> = [],
+  links: List<Link> = [],
+
+  // These say where the next instruction stands, and go into its note.
+  block: Size = 0,
+  origin: Size = 0,
+  expected: u16 = 0,
+}
+
+// The instruction at `address` is to name the start of the block `target`, once that's known.
+data Link { address: Size, target: Size }
+
+// `has_check` says, for each original instruction, whether a check goes before it. The result has
+// to fit in code memory.
+pub fn weave(
+  code: [Instruction],
+  blocks: [Block],
+  register: Register,
+  has_check: [Bool],
+) -> Hardened {
+  var weaver = Weaver { register, signatures: signatures.assign(blocks) }
+  var starts = List<Size>()
+  for index, block in blocks {
+    starts.push(weaver.code.size)
+    weaver.add_block(index, block, code, has_check)
+  }
+
+  for link in replace(edit weaver.links, []) {
+    is_branch = weaver.code[link.address].op.flow == :branches
+    if is_branch and blocks[link.target].is_merge() {
+      weaver.add_detour(link, blocks[link.target].start, starts[link.target])
+    } else {
+      weaver.code[link.address].value = u16(starts[link.target])
+    }
+  }
+
+  inside = weaver.signatures.map(signature => signature.inside)
+  Hardened { code: take weaver.code, notes: take weaver.notes, register, signatures: inside }
+}
+
+fn Weaver.add_block(edit self, index: Size, block: Block, code: [Instruction], has_check: [Bool]) {
+  signature = @signatures[index]
+  @block = index
+  @origin = block.start
+  @expected = signature.arriving
+  @change_to(signature.inside, :update)
+  for address in block.start..block.end {
+    if has_check[address] {
+      @add(Instruction { op: :check, a: @register, value: signature.inside }, :check)
+    }
+
+    if address == block.end - 1 and block.exit != :continues {
+      @add_exit(block, code[address])
+    } else {
+      @add(code[address], :original)
+    }
+
+    @origin = address + 1
+  }
+
+  if block.next is some(next) { @adjust_to(@signatures[next].arriving) }
+}
+
+fn Weaver.add_exit(edit self, block: Block, instruction: Instruction) {
+  if block.target is some(target) {
+    if block.exit != :branches { @adjust_to(@signatures[target].arriving) }
+    @links.push(Link { address: @code.size, target })
+    @add(instruction, :original)
+    if block.exit == :calls { @expected = @signatures[target].returning }
+  } else {
+    if block.exit == :returns { @adjust_to(@signatures[@block].returning) }
+    @add(instruction, :original)
+  }
+}
+
+fn Weaver.add_detour(edit self, branch: Link, original_start: Size, hardened_start: Size) {
+  @code[branch.address].value = u16(@code.size)
+  @block = @notes[branch.address].block
+  @origin = original_start
+  @expected = @notes[branch.address].expected
+  @adjust_to(@signatures[branch.target].arriving)
+  @add(Instruction { op: :jmp, value: u16(hardened_start) }, :detour_jump)
+}
+
+fn Weaver.adjust_to(edit self, wanted: u16) {
+  if @expected != wanted { @change_to(wanted, :adjustment) }
+}
+
+// The register is only ever changed by xor and never set, so once it's wrong it stays wrong.
+fn Weaver.change_to(edit self, wanted: u16, role: Role) {
+  @add(Instruction { op: :xori, a: @register, value: @expected ^ wanted }, role)
+  @expected = wanted
+}
+
+fn Weaver.add(edit self, instruction: Instruction, role: Role) {
+  @code.push(instruction)
+  returning = @signatures[@block].returning
+  @notes.push(Note { role, block: @block, origin: @origin, expected: @expected, returning })
+}
