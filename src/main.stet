@@ -3,14 +3,23 @@ import cli
 import io
 import system
 import ./assembler
+import ./blocks
+import ./harden
 import ./isa { Instruction }
 import ./machine { Stray }
+import ./report
 
 // Hardens a program against jumps that go astray.
 type Command =
+  | harden(image: cli.File, Harden)       // add signatures and checks to an image
   | assemble(source: cli.File, Assemble)  // turn assembly into an image
   | list(image: cli.File)                 // print an image as assembly
   | run(image: cli.File, Run)             // simulate an image, and print its device writes
+
+data Harden {
+  out: cli.File,  // where to write the hardened image
+  budget: Size?,  // the most bytes to spend on checks. Without it, code memory is the only limit
+}
 
 data Assemble {
   out: cli.File,  // where to write the image
@@ -23,6 +32,7 @@ data Run {
 }
 
 Command is cli.Cli
+Harden is cli.Cli { out as "-o --out IMAGE", budget as "-b --budget BYTES" }
 Assemble is cli.Cli { out as "-o --out IMAGE" }
 Run is cli.Cli { readings as "-r --reading N", stray as "--stray FROM TO" }
 
@@ -34,6 +44,13 @@ fn read_image(path: Path) -> List<Instruction> {
   }
 
   isa.decode(image)
+}
+
+fn harden_image(image: Path, out: Path, budget: Size) {
+  if io.is_same_file(image, out) { fail Misuse.output_is_input }
+  hardened = harden.harden(read_image(image), budget)
+  io.save(out, isa.encode(hardened.code))
+  io.write_stdout(report.report(hardened))
 }
 
 fn assemble(source: Path, out: Path) {
@@ -60,6 +77,8 @@ fn simulate_image(image: Path, options: Run) -> u8 {
 
 fn perform(command: Command) -> u8 {
   match command {
+    :harden(image, options) =>
+      harden_image(image.path(), options.out.path(), options.budget else isa.max_image_bytes)
     :assemble(source, options) => assemble(source.path(), options.out.path())
     :list(image) => io.write_stdout(isa.listing(read_image(image.path())))
     :run(image, options) => return simulate_image(image.path(), options)
@@ -79,6 +98,8 @@ fn main() -> u8 {
       io.Error(problem) => complain(2, "{problem}")
       Misuse(:output_is_input) => complain(2, "the output would replace the input")
       assembler.Mistake(mistake) => complain(1, "{mistake}")
+      blocks.BadRoute(problem) => complain(1, "{problem}")
+      harden.Refusal(refusal) => complain(1, "{refusal}")
       isa.BadImage(problem) => complain(1, "{problem}")
     }
   }

@@ -1,5 +1,7 @@
 // These tests run the real main on a simulated machine.
-import server/scenarios { CommandResult, read_file_bytes, run_command, write_file }
+import server/scenarios {
+  CommandResult, check_all_or_nothing, read_file_bytes, run_command, write_file,
+}
 
 fn with_tool(scene: fn()) { scenarios.run(main, autostart: false, scene) }
 
@@ -48,5 +50,59 @@ test "run prints the writes and the ending, and exits with 3 after a fault" with
       == CommandResult { exit_code: 3, stdout: "left the image at address 9\n" }
     expect run_command("run echo -r 7 --steps 1 --stray 2 9")
       == CommandResult { stdout: "the stray jump never happened\nran out of steps at address 1\n" }
+  })
+}
+
+const heater: [u8] = embed "../examples/heater.s"
+
+fn assemble_heater() {
+  write_file("heater.s", heater)
+  expect run_command("assemble heater.s -o heater") == CommandResult {}
+}
+
+test "the hardened example writes what the original does, and catches a stray jump" with scenarios {
+  with_tool(() => {
+    assemble_heater()
+    expect run_command("harden heater -o hard --budget 8").exit_code == 0
+    readings = "-r 260 -r 1 -r 0 -r 280 -r 0 -r 270 -r 0 -r 0"
+    writes = """
+      device 2 <- 1
+      device 3 <- 260
+      device 2 <- 0
+      device 3 <- 280
+      device 2 <- 0
+      device 3 <- 270
+      device 3 <- 0
+      """
+    expect run_command("run heater {readings}")
+      == CommandResult { stdout: "{writes}\nhalted at address 12\n" }
+    expect run_command("run hard {readings}")
+      == CommandResult { stdout: "{writes}\nhalted at address 24\n" }
+    expect run_command("run hard {readings} --stray 1 11")
+      == CommandResult { exit_code: 3, stdout: "a check tripped at address 12\n" }
+  })
+}
+
+test "a refused build leaves the output alone" with scenarios {
+  with_tool(() => {
+    assemble_heater()
+    write_file("hard", "old")
+    expect run_command("harden heater -o hard --budget 7") == refusal(
+      1,
+      "not enough space: checking the blocks that write to devices takes 8 bytes, and the budget is 7",
+    )
+    expect run_command("harden heater -o heater")
+      == refusal(2, "the output would replace the input")
+    expect run_command("harden heater -o hard --budget=-1").exit_code == 2
+    write_file("empty", "")
+    expect run_command("harden empty -o hard") == refusal(1, "the image is empty")
+    expect read_file_bytes("hard") == "old".bytes
+  })
+}
+
+test "whatever fails, the hardened image is whole or absent" with scenarios {
+  with_tool(() => {
+    assemble_heater()
+    check_all_or_nothing("harden heater -o hard", reads: ["list hard"])
   })
 }

@@ -1,0 +1,18 @@
+import ./assembler { assemble }
+
+test "device writes come first, then endings, then loops without a write, and then the rest" {
+  code = assemble("""
+           set r0, 1     ; 0
+    wait:  read r1, 0    ; 1
+           jz wait       ; 2
+    send:  write r0, 1   ; 3
+           write r1, 1   ; 4
+           jc done       ; 5
+           shr r1        ; 6
+           jnz send      ; 7
+    done:  write r0, 2   ; 8
+           halt          ; 9
+    """)
+  expect wishlist(code, blocks.split(code))
+    == Wishlist { addresses: [3, 8, 4, 9, 2, 0, 7], required: 2 }
+}
