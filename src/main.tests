@@ -54,6 +54,7 @@ test "run prints the writes and the ending, and exits with 3 after a fault" with
 }
 
 const heater: [u8] = embed "../examples/heater.s"
+const heater_report: Str = embed "../examples/heater.report"
 
 fn assemble_heater() {
   write_file("heater.s", heater)
@@ -63,7 +64,8 @@ fn assemble_heater() {
 test "the hardened example writes what the original does, and catches a stray jump" with scenarios {
   with_tool(() => {
     assemble_heater()
-    expect run_command("harden heater -o hard --budget 8").exit_code == 0
+    expect run_command("harden heater -o hard --budget 8")
+      == CommandResult { stdout: heater_report }
     readings = "-r 260 -r 1 -r 0 -r 280 -r 0 -r 270 -r 0 -r 0"
     writes = """
       device 2 <- 1
@@ -104,5 +106,12 @@ test "whatever fails, the hardened image is whole or absent" with scenarios {
   with_tool(() => {
     assemble_heater()
     check_all_or_nothing("harden heater -o hard", reads: ["list hard"])
+  })
+}
+
+test "the report says so when nothing can go unnoticed" with scenarios {
+  with_tool(() => {
+    write_file("idle", [0x20, 0, 0, 0])
+    expect run_command("harden idle -o hard").stdout.contains("unnoticed:\n  none\n")
   })
 }

@@ -1,9 +1,12 @@
 // Says what hardening did, for a person to read.
 import unicode
+import ./gaps { Escape }
 import ./isa { instruction_bytes }
 import ./weave { Hardened, Role }
 
-pub fn report(hardened: Hardened) -> Text { "{summary(hardened)}\n{block_table(hardened)}" }
+pub fn report(hardened: Hardened) -> Text {
+  "{summary(hardened)}\n{block_table(hardened)}\n{gap_list(hardened)}"
+}
 
 fn summary(hardened: Hardened) -> Text {
   updates = bytes_of(hardened, :update)
@@ -71,3 +74,30 @@ fn block_table(hardened: Hardened) -> Text {
 
   unicode.format_table(cells, [:left, :right, :left, :left, :right, :right])
 }
+
+fn gap_list(hardened: Hardened) -> Text {
+  var exposed = Map<(Size, Escape), List<Span>>()
+  for address, found in gaps.escapes(hardened) {
+    escape = found else continue
+    extend_spans(edit exposed.get_or_insert((hardened.notes[address].block, escape), []), address)
+  }
+
+  var lines = ""
+  for (block, escape), spans in exposed {
+    lines.add(
+      "  any block -> b{block} at {spans_text(spans)}: can {escape.description} before a check\n"
+    )
+  }
+
+  for group in gaps.lookalikes(hardened) {
+    from = group.from.map(block => "b{block}").join(", ")
+    to = group.to.map(address => "b{hardened.notes[address].block} at {address}").join(", ")
+    lines.add("  {from} -> {to}: {group.likeness.description}\n")
+  }
+
+  if lines.is_empty() { lines = "  none\n" }
+  "Wrong jumps between blocks that could go unnoticed:\n{lines}{blind_spots}\n"
+}
+
+const blind_spots =
+  "Signatures also miss a jump within a block, and a legal route taken at the wrong time."

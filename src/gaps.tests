@@ -1,0 +1,96 @@
+import ./assembler { assemble }
+import ./blocks
+import ./checks
+import ./harden { harden }
+import ./machine { Machine }
+import ./samples
+
+// Pairs each instruction of the hardened program with what could follow a wrong jump to it.
+fn escapes_in(source: Str, budget: Size) -> Text {
+  hardened = harden(assemble(source), budget)
+  var words = List<Text>()
+  for address, escape in escapes(hardened) {
+    words.push("{hardened.code[address].op.name}:{escape?.name else "caught"}")
+  }
+
+  words.join(" ")
+}
+
+test "a check closes the gaps before it" {
+  expect escapes_in("write r0, 0\nhalt", 4) == "xori:caught check:caught write:writes halt:halts"
+  expect escapes_in("jmp 0", 0) == "xori:loops xori:loops jmp:loops"
+  expect escapes_in("jmp 0", 4) == "xori:caught check:caught xori:caught jmp:caught"
+  expect escapes_in("call f\nhalt\nf: ret", 0)
+    == "xori:returns call:returns xori:halts halt:halts xori:returns xori:returns ret:returns"
+  expect escapes_in("call f\nhalt\nf: ret", 8)
+    == "xori:caught call:caught xori:caught check:caught halt:halts xori:caught check:caught xori:returns ret:returns"
+}
+
+test "only a routine with several ways in has lookalikes" {
+  expect lookalikes(harden(assemble("call f\nhalt\nf: ret"), 0)).is_empty()
+  expect lookalikes(harden(assemble("jz 3\njc 3\njmp 0\nhalt"), 0)).is_empty()
+  expect lookalikes(harden(assemble("call f\ncall f\nhalt\nf: ret"), 0)) == [
+    Lookalike { likeness: :same_callee, from: [0, 1], to: [2, 5] },
+    Lookalike { likeness: :same_return, from: [3], to: [3, 6] },
+  ]
+}
+
+// Runs the machine, and returns false if it writes, halts or keeps going with no fault.
+fn is_noticed(take machine: Machine, hardened: Hardened, readings: [u16]) -> Bool {
+  for _ in 0..hardened.code.size {
+    match machine.step(hardened.code, readings) {
+      :quiet => {}
+      :wrote(_) => return false
+      :stopped(stop) => return stop.is_fault
+    }
+  }
+
+  false
+}
+
+// Whether landing at `to` is just one of the block's own routes, taken at the wrong time. A return
+// is one only if it has a single place to go, since all but one of several would be wrong.
+fn is_own_route(all_blocks: [blocks.Block], hardened: Hardened, from: Size, to: Size) -> Bool {
+  block = all_blocks[from]
+  callers = all_blocks.filter(caller => {
+    caller.exit == :calls
+      and caller.target is some(callee)
+      and all_blocks[callee].routine == block.routine
+  })
+
+  if block.exit == :returns and callers[..] is [caller] {
+    return to > 0
+      and hardened.code[to - 1].op == :call
+      and hardened.notes[to - 1].origin == caller.end - 1
+  }
+
+  top = if hardened.code[to].op == :jmp { Int(hardened.code[to].value) } else { to }
+  note = hardened.notes[top]
+  note.role == :update and (block.target == note.block or block.next == note.block)
+}
+
+test "every wrong jump that a simulation misses is on the list" (seed: Int, spare_checks: u8) {
+  set_time_limit(120s)
+  code = samples.program(seed)
+  all_blocks = blocks.split(code)
+  hardened = harden(code, 4 * (checks.wishlist(code, all_blocks).required + spare_checks % 16))
+  exposed = escapes(hardened)
+  alike = lookalikes(hardened)
+  readings = List.filled_by(1000, at => samples.readings[at % samples.readings.size])
+
+  // After each step of a legal run, this tries a jump to each address.
+  var machine = Machine {}
+  for _ in 0..60 {
+    from = hardened.notes[machine.address].block
+    if machine.step(hardened.code, readings) is :stopped(_) { return }
+    for to, note in hardened.notes {
+      is_listed =
+        exposed[to] is not none or alike.any(group => group.from.has(from) and group.to.has(to))
+      if is_listed or note.block == from or is_own_route(all_blocks, hardened, from, to) {
+        continue
+      }
+
+      expect is_noticed(Machine { ..machine, address: to }, hardened, readings)
+    }
+  }
+}
