@@ -1,4 +1,5 @@
 // The whole pass, from a program and a budget to hardened code or a refusal.
+import ./audit
 import ./blocks
 import ./checks
 import ./isa { Instruction, Register, instruction_bytes }
@@ -24,6 +25,8 @@ Refusal is Shown {
 
 // `budget` is the most bytes to spend on checks.
 pub fn harden(code: [Instruction], budget: Size) -> Hardened {
+  claim if succeeds { audit.passes(code, result, budget) }
+
   all_blocks = blocks.split(code)
   if code.any(instruction => instruction.op == :check) { fail Refusal.already_has_checks }
   register = free_register(code) else fail Refusal.no_free_register
@@ -33,7 +36,9 @@ pub fn harden(code: [Instruction], budget: Size) -> Hardened {
   var has_check = List.filled(code.size, false)
   for address in wishlist.addresses.first_items(count) { has_check[address] = true }
 
-  weave.weave(code, all_blocks, register, has_check)
+  hardened = weave.weave(code, all_blocks, register, has_check)
+  if not audit.passes(code, hardened, budget) { panic("the hardened code failed its audit") }
+  hardened
 }
 
 // Returns the highest register that the program never names.

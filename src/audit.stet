@@ -1,0 +1,120 @@
+// Checks hardened code against its original, without trusting the pass that wrote it. The notes are
+// only hints: wrong ones can make good code fail the audit, but can't make bad code pass.
+import ./isa { Instruction }
+import ./weave { Hardened, Note }
+
+pub fn passes(original: [Instruction], hardened: Hardened, budget: Size) -> Bool {
+  claim if result { is_faithful(original, hardened) }
+
+  has_sound_notes(original, hardened)
+    and has_distinct_signatures(hardened)
+    and checks_before_writes(hardened.code)
+    and hardened.code.count(instruction => instruction.op == :check) * isa.instruction_bytes
+      <= budget
+    and hardened.code.size <= isa.max_instructions
+}
+
+// The notes are right at the reset, and every instruction keeps them right.
+pub spec fn is_faithful(original: [Instruction], hardened: Hardened) -> Bool {
+  starts_right(hardened)
+    and every address in 0..hardened.code.size { is_sound_at(original, hardened, address) }
+}
+
+fn has_sound_notes(original: [Instruction], hardened: Hardened) -> Bool {
+  claim if result { is_faithful(original, hardened) }
+
+  if not starts_right(hardened) { return false }
+  for address in 0..hardened.code.size {
+    if not is_sound_at(original, hardened, address) { return false }
+  }
+
+  true
+}
+
+fn starts_right(hardened: Hardened) -> Bool {
+  first = hardened.notes.first() else return false
+  hardened.notes.size == hardened.code.size and first.origin == 0 and first.expected == 0
+}
+
+fn is_sound_at(original: [Instruction], hardened: Hardened, address: Int) -> Bool {
+  instruction = hardened.code.get(address) else return false
+  note = hardened.notes.get(address) else return false
+  if note.role != :original {
+    return is_sound_addition(hardened, address, instruction, note)
+  }
+
+  source = original.get(note.origin) else return false
+  flow = source.op.flow
+  if source.op == :check or source.names(hardened.register) { return false }
+  if instruction.op != source.op or instruction.a != source.a or instruction.b != source.b {
+    return false
+  }
+
+  if not flow.has_target and instruction.value != source.value { return false }
+
+  reaches_next = has_note(hardened, address + 1, note.origin + 1, note.expected, note.returning)
+  reaches_target =
+    has_note(hardened, instruction.value, source.value, note.expected, note.returning)
+  match flow {
+    :continues => reaches_next
+    :branches => reaches_next and reaches_target
+    :jumps => reaches_target
+    :calls => {
+      back = hardened.notes.get(address + 1) else return false
+      has_note(hardened, instruction.value, source.value, note.expected, back.expected)
+        and back.origin == note.origin + 1
+        and back.returning == note.returning
+    }
+    :returns => note.expected == note.returning
+    :halts => true
+  }
+}
+
+fn is_sound_addition(
+  hardened: Hardened,
+  address: Size,
+  instruction: Instruction,
+  note: Note,
+) -> Bool {
+  Instruction { op, a, value, .. } = instruction
+  match op {
+    :xori => a == hardened.register
+      and has_note(hardened, address + 1, note.origin, note.expected ^ value, note.returning)
+    :check => a == hardened.register
+      and value == note.expected
+      and has_note(hardened, address + 1, note.origin, note.expected, note.returning)
+    :jmp => has_note(hardened, value, note.origin, note.expected, note.returning)
+    else => false
+  }
+}
+
+fn has_note(hardened: Hardened, address: Int, origin: Int, expected: u16, returning: u16) -> Bool {
+  note = hardened.notes.get(address) else return false
+  note.origin == origin and note.expected == expected and note.returning == returning
+}
+
+// Each block has one update, and each update leaves a different value in the register.
+fn has_distinct_signatures(hardened: Hardened) -> Bool {
+  var left = List<u16>()
+  for address, note in hardened.notes {
+    if note.role == :update { left.push(note.expected ^ hardened.code[address].value) }
+  }
+
+  left == hardened.signatures and Set.of(left).size == left.size
+}
+
+// Every write follows a check in the same straight run, so no legal route can get around it.
+fn checks_before_writes(code: [Instruction]) -> Bool {
+  targets = Set.of(code.filter_map(instruction => {
+    if instruction.op.flow.has_target { Int(instruction.value) } else { none }
+  }))
+
+  var is_checked = false
+  for address, instruction in code {
+    if targets.has(address) or instruction.op.flow != :continues { is_checked = false }
+    if instruction.op == :check { is_checked = true }
+    if instruction.op == :write and not is_checked { return false }
+  }
+
+  true
+}

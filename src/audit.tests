@@ -1,0 +1,65 @@
+import ./assembler { assemble }
+import ./blocks
+import ./harden { harden }
+
+const source = """
+        call send
+        call send
+        jz 0
+        halt
+  send: set r0, 1
+        write r0, 2
+        ret
+  """
+
+test "a flipped bit in any instruction's value or register fails the audit" {
+  original = assemble(source)
+  good = harden(original, 100)
+  expect passes(original, good, 100)
+  for address in 0..good.code.size {
+    for bit in 0..16 {
+      var bad = copy good
+      bad.code[address].value ^= u16(1) << bit
+      expect not passes(original, bad, 100)
+    }
+
+    if not good.code[address].op.operands.has_a { continue }
+    var bad = copy good
+    bad.code[address].a ^= 1
+    expect not passes(original, bad, 100)
+  }
+}
+
+test "an addition that sets flags, or takes a register from the program, fails the audit" {
+  original = assemble(source)
+  var sets_flags = harden(original, 100)
+  sets_flags.code[0].op = :addi
+  expect not passes(original, sets_flags, 100)
+
+  takes_r0 = weave.weave(original, blocks.split(original), 0, List.filled(original.size, true))
+  expect not passes(original, takes_r0, 100)
+}
+
+test "overspending fails the audit" {
+  original = assemble(source)
+  expect not passes(original, harden(original, 8), 7)
+}
+
+test "a repeated signature fails the audit" {
+  original = assemble("halt\nhalt")
+  var twins = harden(original, 0)
+  twins.signatures[1] = twins.signatures[0]
+  twins.notes[2].expected = twins.signatures[0]
+  twins.notes[3].expected = twins.signatures[0]
+  expect has_sound_notes(original, twins) and not passes(original, twins, 0)
+}
+
+test "a write that a legal route reaches with no check fails the audit" {
+  expect checks_before_writes(assemble("check r1, 0\nwrite r0, 0\nwrite r0, 0\njmp 0"))
+  expect not checks_before_writes(assemble("check r1, 0\nwrite r0, 0\njmp 1"))
+  expect not checks_before_writes(assemble("check r1, 0\ncall 3\nwrite r0, 0\nret"))
+
+  original = assemble(source)
+  unchecked = weave.weave(original, blocks.split(original), 15, List.filled(original.size, false))
+  expect not passes(original, unchecked, 100)
+}
