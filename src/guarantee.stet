@@ -1,0 +1,72 @@
+// The proof that hardening doesn't change what a program does. Nothing here runs in the command.
+import ./audit { is_faithful }
+import ./harden { harden }
+import ./isa { Instruction, Register }
+import ./machine { Machine, State }
+import ./weave { Hardened }
+
+// Hardens a program and runs both versions from a reset, for any number of steps. Returns false if
+// a check trips, or if they ever differ in what they write, how they stop, or what they hold.
+pub fn runs_the_same(original: [Instruction], budget: Size, readings: [u16], steps: Size) -> Bool {
+  claim if succeeds { result }
+
+  hardened = harden(original, budget)
+  var plain = Machine {}, twin = Machine {}
+  for _ in 0..steps {
+    invariant are_in_step(hardened, plain, twin)
+
+    if not step_both(original, hardened, readings, edit plain, edit twin) { return false }
+    if not agree(plain.state, twin.state, hardened.register) { return false }
+  }
+
+  true
+}
+
+// Runs one hardened instruction, and the original's too unless that one was added.
+fn step_both(
+  original: [Instruction],
+  hardened: Hardened,
+  readings: [u16],
+  edit plain: Machine,
+  edit twin: Machine,
+) -> Bool {
+  proved require is_faithful(original, hardened), are_in_step(hardened, plain, twin)
+  claim result
+  claim are_in_step(hardened, plain, twin)
+
+  is_added = hardened.notes[twin.address].role != :original
+  wanted: machine.Event = if is_added { :quiet } else { plain.step(original, readings) }
+  event = twin.step(hardened.code, readings)
+  event == wanted and event != :stopped(:check_tripped)
+}
+
+// Whether the states are the same in everything but the signature register.
+fn agree(plain: State, twin: State, signature: Register) -> Bool {
+  plain.zero == twin.zero
+    and plain.carry == twin.carry
+    and plain.memory == twin.memory
+    and plain.readings_used == twin.readings_used
+    and every register in 0..isa.register_count {
+      register == signature or plain.registers[register] == twin.registers[register]
+    }
+}
+
+spec fn are_in_step(hardened: Hardened, plain: Machine, twin: Machine) -> Bool {
+  notes = hardened.notes
+  twin.address < notes.size
+    and notes[twin.address].origin == plain.address
+    and notes[twin.address].expected == twin.state.registers[hardened.register]
+    and agree(plain.state, twin.state, hardened.register)
+    and stacks_match(hardened, plain.stack, twin.stack, notes[twin.address].returning)
+}
+
+// Each waiting caller is at the same place in both programs, and expects what its callee returns.
+spec fn stacks_match(hardened: Hardened, plain: [Size], twin: [Size], returning: u16) -> Bool {
+  if plain.size != twin.size { return false }
+  top = twin.last() else return true
+  note = hardened.notes.get(top) else return false
+  depth = twin.size - 1
+  note.origin == plain[depth]
+    and note.expected == returning
+    and stacks_match(hardened, plain[..depth], twin[..depth], note.returning)
+}
