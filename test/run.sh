@@ -1,6 +1,44 @@
 #!/bin/sh
-# Tries the built program, $PROGRAM, in an empty folder.
+# Runs the largest programs through the built command, $PROGRAM, in an empty folder.
 set -eu
 
-printf '\047\000\000\000' > halt.img
-"$PROGRAM" list halt.img | grep -q '^halt'
+# Hardens a program, and checks that it still writes the same values and halts.
+harden_and_compare() {
+  "$PROGRAM" assemble "$1.s" -o "$1.img"
+  "$PROGRAM" harden "$1.img" -o "$1.hard" > "$1.report"
+  "$PROGRAM" run "$1.img" | sed 's/ at address .*//' > before
+  "$PROGRAM" run "$1.hard" | sed 's/ at address .*//' > after
+  cmp before after
+  test "$(tail -n 1 after)" = halted
+}
+
+# The most blocks that can fit: each takes an update and one instruction of its own.
+awk 'BEGIN { for (i = 1; i < 32768; i++) print "jmp " i; print "halt" }' > blocks.s
+harden_and_compare blocks
+grep -q '^32,768 blocks' blocks.report
+test "$(wc -c < blocks.hard)" -eq 262144
+test "$(awk '/^b[0-9]/ { print $2 }' blocks.report | sort -u | wc -l)" -eq 32768
+
+# Thousands of callers of one routine, and of branches to one merge. The report names the lookalikes
+# as groups, so it mustn't grow with the number of pairs.
+awk 'BEGIN {
+  for (i = 0; i < 6000; i++) print "addi r0, 1\ncall send\nwrite r0, 2\njz end"
+  print "end: halt\nsend: write r0, 1\nret"
+}' > callers.s
+harden_and_compare callers
+test "$(wc -l < after)" -eq 12001
+test "$(wc -c < callers.hard)" -eq 262144
+test "$(wc -c < callers.report)" -lt 2000000
+
+"$PROGRAM" list callers.hard > listed.s
+"$PROGRAM" assemble listed.s -o listed.img
+cmp callers.hard listed.img
+
+# A program that fills code memory leaves no room to harden it.
+awk 'BEGIN { for (i = 0; i < 65536; i++) print "halt" }' > full.s
+"$PROGRAM" assemble full.s -o full.img
+code=0
+"$PROGRAM" harden full.img -o full.hard 2> error || code=$?
+test "$code" -eq 1
+grep -q 'not enough space' error
+test ! -e full.hard
