@@ -17,3 +17,14 @@
    what the original did.
 5. The checks never cost more than the budget.
 6. No wrong jump between blocks that could go unnoticed is missing from the list.
+
+## Other rules
+- `harden` refuses an empty image, a jump to outside the image, and a last instruction that could run
+  off its end, even in code that's never reached.
+- It refuses an image that has a `check` already, and a program that names all sixteen registers.
+- Without `--budget`, it adds every check that fits in code memory.
+- Unreachable blocks are kept, and are hardened and checked like the rest.
+- The same image and budget always give the same output.
+- An output file can't be the command's input.
+- In the simulator, each `read` takes the next `--reading`, whichever device it names. Running out of
+  readings or steps ends the run, and isn't a fault.

@@ -1,4 +1,97 @@
 # astray
 
 Hardens a program for a small satellite's processor, so that a jump corrupted by radiation is likely
-to be noticed.
+to be noticed. It gives each block (a straight run of code) a signature, keeps a spare register
+matching it along legal routes, and spends a byte budget on checks of that register. Then it lists
+the wrong jumps that could still go unnoticed. An assembler and a simulator come with it.
+
+## Try it
+
+    stet build -o tmp/astray
+    tmp/astray assemble examples/heater.s -o tmp/heater.img
+    tmp/astray harden tmp/heater.img -o tmp/hard.img --budget 8
+    tmp/astray list tmp/hard.img
+    tmp/astray run tmp/hard.img -r 260 -r 0
+    tmp/astray run tmp/hard.img -r 260 -r 0 --stray 4 11
+
+`harden` prints [this report](examples/heater.report). The first run takes the two readings, turns
+the heater on and sends the temperature. In the second, the instruction at address 4 is followed by a
+wrong jump to 11, and a check trips before the heater is touched.
+
+The exit code is 1 if a program is refused, 2 for a problem with the command line or a file, and 3 if
+a simulated run ends in a fault. A refused build writes nothing.
+
+## What hardening adds
+- **An update** at the top of each block turns the value that arrives into the block's signature.
+- **An adjustment** on each route into a merge, and before each `ret`, makes those routes all bring
+  one value. A branch to a merge gets there by a two-instruction detour at the end of the image.
+- **A check** costs 4 bytes of the budget. They're bought in this order, and then by address:
+  1. Before the first device write in each block. If these don't fit, the build is refused.
+  2. Before the other device writes.
+  3. Before each `halt` and `ret`.
+  4. Before each backward jump of a loop that can go round with no device write.
+  5. Before the last instruction of each block that still has none.
+
+The signature goes in the highest register that the program never names. Updates and adjustments are
+`xori`, so a wrong signature stays wrong until it meets a check.
+
+## Reading the list of wrong jumps
+Its addresses are the hardened image's.
+
+    any block -> b6 at 23-24: can halt before a check
+
+A jump to one of these addresses can write, halt, return or loop forever before it meets a check. A
+larger budget closes most such gaps, but nothing stops a jump straight onto a `write` or a `halt`.
+The list errs on the safe side: a wrong jump that returns is usually caught in the caller.
+
+    b8 -> b4 at 16, b6 at 23: the signature fits each place that this routine returns to
+
+From any block on the left, the signature is right at every place on the right, although at most one
+of them is the right place to go. No budget helps with these.
+
+Signatures also can't see a jump within a block, or a block's own route taken at the wrong time, as
+when a branch goes the wrong way. Landing on a `jmp` along that route counts as taking it. These
+aren't listed. The list supposes one wrong jump, and no other damage.
+
+## The processor
+It has sixteen 16-bit registers `r0` to `r15`, a zero and a carry flag, 1,024 words of data memory,
+and a separate stack for 64 return addresses. A reset clears them all and starts at address 0. Code
+memory holds 65,536 instructions of 4 bytes, and src/isa.stet has their encoding. There are no
+interrupts or computed jumps, and a program can't read its own code.
+
+| Instruction | What it does | Sets the flags |
+|-|-|-|
+| `set a, N`, `mov a, b` | a = N or b | no |
+| `xori a, N` | a = a xor N | no |
+| `load a, b`, `store a, b` | reads a from, or writes it to, the memory word at address b | no |
+| `read a, N`, `write a, N` | reads a from, or writes it to, device N | no |
+| `check a, N` | stops with a fault unless a = N | no |
+| `add a, b`, `addi a, N`, `sub a, b` | arithmetic that wraps, with the carry or borrow in carry | yes |
+| `cmp a, b`, `cmpi a, N` | subtracts, and keeps only the flags | yes |
+| `andr a, b`, `orr a, b` | bitwise and and or, which clear carry | yes |
+| `shr a` | shifts right by one bit, into carry | yes |
+| `jmp T`, `jz T`, `jnz T`, `jc T`, `jnc T` | jumps always, or if zero or carry is set or clear | no |
+| `call T`, `ret`, `halt` | calls, returns or stops | no |
+
+In assembly, N is decimal or `0x` hexadecimal, and T is a label or a number. `name:` defines a label,
+and `;` starts a comment.
+
+## How sure is it?
+**Checked on every build.** An audit (src/audit.stet) compares the hardened code with the original,
+and the command panics rather than write code that fails it. It checks that every block has a
+different signature, that every device write follows a check in its own block, that the checks are
+within the budget, and that each instruction keeps the register right and the program unchanged.
+
+**Proved,** for the processor as src/machine.stet simulates it:
+- Once code has passed that audit, no run of it from a reset trips a check, whatever its readings
+  and however long it runs (src/guarantee.stet).
+- In such a run, added instructions never disturb the program's registers, flags or memory. Each of
+  the others writes, stops and computes just as the original's did.
+- Given how many checks are required and how much else is in the image, space is refused exactly
+  when they exceed the budget or code memory. Working out those two numbers is only tested.
+
+**Only tested:**
+- That the pass's code passes the audit, and that added instructions always lead on to the program's.
+- That the list of wrong jumps is complete. The test tries a jump to every address, after each of the
+  first 60 steps of generated programs, and expects each that isn't listed or excepted above to be caught.
+- The order in which checks are bought, the assembler, the image format and the report.
