@@ -29,7 +29,7 @@ a simulated run ends in a fault. A refused build writes nothing.
   1. Before the first device write in each block. If these don't fit, the build is refused.
   2. Before the other device writes.
   3. Before each `halt` and `ret`.
-  4. Before each backward jump of a loop that can go round with no device write.
+  4. Before each backward jump of a loop that can go round with no device write of its own.
   5. Before the last instruction of each block that still has none.
 
 The signature goes in the highest register that the program never names. Updates and adjustments are
@@ -42,7 +42,7 @@ Its addresses are the hardened image's.
 
 A jump to one of these addresses can write, halt, return or loop forever before it meets a check. A
 larger budget closes most such gaps, but nothing stops a jump straight onto a `write` or a `halt`.
-The list errs on the safe side: a wrong jump that returns is usually caught in the caller.
+The list errs on the safe side: a wrong jump that returns may well be caught in the caller.
 
     b8 -> b4 at 16, b6 at 23: the signature fits each place that this routine returns to
 
@@ -50,8 +50,9 @@ From any block on the left, the signature is right at every place on the right, 
 of them is the right place to go. No budget helps with these.
 
 Signatures also can't see a jump within a block, or a block's own route taken at the wrong time, as
-when a branch goes the wrong way. Landing on a `jmp` along that route counts as taking it. These
-aren't listed. The list supposes one wrong jump, and no other damage.
+when a branch goes the wrong way. Landing on a `jmp` to where that route leads counts as taking it.
+These aren't listed. The list supposes one wrong jump and no other damage, and that the processor
+faults on a jump to outside the image, as the simulator does.
 
 ## The processor
 It has sixteen 16-bit registers `r0` to `r15`, a zero and a carry flag, 1,024 words of data memory,
@@ -93,5 +94,6 @@ within the budget, and that each instruction keeps the register right and the pr
 **Only tested:**
 - That the pass's code passes the audit, and that added instructions always lead on to the program's.
 - That the list of wrong jumps is complete. The test tries a jump to every address, after each of the
-  first 60 steps of generated programs, and expects each that isn't listed or excepted above to be caught.
+  first 60 steps of generated programs, and expects each to be caught unless it's listed, or is of
+  a kind that's said above not to be.
 - The order in which checks are bought, the assembler, the image format and the report.

@@ -13,6 +13,7 @@ pub fn runs_the_same(original: [Instruction], budget: Size, readings: [u16], ste
   hardened = harden(original, budget)
   var plain = Machine {}, twin = Machine {}
   for _ in 0..steps {
+    // The proof is an induction on this: the twin's notes always say where the original is.
     invariant are_in_step(hardened, plain, twin)
 
     if not step_both(original, hardened, readings, edit plain, edit twin) { return false }
