@@ -3,10 +3,15 @@
 import ./isa { Instruction }
 import ./weave { Hardened, Note }
 
+// The longest row is a detour's adjustment and jump, then an update, a check and an adjustment.
+pub const max_added_in_a_row = 5
+
 pub fn passes(original: [Instruction], hardened: Hardened, budget: Size) -> Bool {
   claim if result { is_faithful(original, hardened) }
+  claim if result { never_stalls(hardened) }
 
   has_sound_notes(original, hardened)
+    and has_short_additions(hardened)
     and has_distinct_signatures(hardened)
     and checks_before_writes(hardened.code)
     and hardened.code.count(instruction => instruction.op == :check) * isa.instruction_bytes
@@ -91,6 +96,48 @@ fn is_sound_addition(
 fn has_note(hardened: Hardened, address: Int, origin: Int, expected: u16, returning: u16) -> Bool {
   note = hardened.notes.get(address) else return false
   note.origin == origin and note.expected == expected and note.returning == returning
+}
+
+pub spec fn never_stalls(hardened: Hardened) -> Bool {
+  every address in 0..hardened.code.size { leads_on(hardened, address, max_added_in_a_row) }
+}
+
+// At most `allowed` added instructions run from this address before one of the program's does.
+pub spec fn leads_on(hardened: Hardened, address: Int, allowed: Int) -> Bool {
+  decreases allowed
+
+  instruction = hardened.code.get(address) else return false
+  note = hardened.notes.get(address) else return false
+  if note.role == :original { return true }
+  next = if instruction.op == :jmp { Int(instruction.value) } else { address + 1 }
+  allowed > 0 and leads_on(hardened, next, allowed - 1)
+}
+
+fn has_short_additions(hardened: Hardened) -> Bool {
+  claim if result { never_stalls(hardened) }
+
+  for address in 0..hardened.code.size {
+    if not soon_reaches_original(hardened, address) { return false }
+  }
+
+  true
+}
+
+fn soon_reaches_original(hardened: Hardened, start: Size) -> Bool {
+  claim result == leads_on(hardened, start, max_added_in_a_row)
+
+  var address = start
+  for passed in 0..=max_added_in_a_row {
+    invariant leads_on(hardened, start, max_added_in_a_row)
+      == leads_on(hardened, address, max_added_in_a_row - passed)
+
+    instruction = hardened.code.get(address) else return false
+    note = hardened.notes.get(address) else return false
+    if note.role == :original { return true }
+    if instruction.op == :jmp { address = instruction.value } else { address += 1 }
+  }
+
+  false
 }
 
 // Each block has one update, and each update leaves a different value in the register.

@@ -63,3 +63,33 @@ test "a write that a legal route reaches with no check fails the audit" {
   unchecked = weave.weave(original, blocks.split(original), 15, List.filled(original.size, false))
   expect not passes(original, unchecked, 100)
 }
+
+test "added instructions that never lead on to the program's fail the audit" {
+  original = assemble("jz 1\nhalt")
+  good = harden(original, 0)
+  last = good.code.size - 1
+  expect good.notes[last].role == :detour_jump
+
+  var spins = copy good
+  spins.code[last].value = u16(last)
+  expect has_sound_notes(original, spins) and not passes(original, spins, 0)
+
+  // This one goes round by way of a second jump.
+  var circles = copy spins
+  circles.code.push(circles.code[last])
+  circles.notes.push(circles.notes[last])
+  circles.code[last].value = u16(last + 1)
+  expect has_sound_notes(original, circles) and not passes(original, circles, 0)
+}
+
+test "the longest row of added instructions passes the audit, and a longer one fails" {
+  original = assemble("jz 1\nret")
+  var hardened = harden(original, 100)
+  last = hardened.code.size - 1
+  expect passes(original, hardened, 100)
+
+  hardened.code.push(hardened.code[last])
+  hardened.notes.push(hardened.notes[last])
+  hardened.code[last].value = u16(last + 1)
+  expect has_sound_notes(original, hardened) and not passes(original, hardened, 100)
+}

@@ -1,5 +1,5 @@
 // The proof that hardening doesn't change what a program does. Nothing here runs in the command.
-import ./audit { is_faithful }
+import ./audit { is_faithful, leads_on }
 import ./harden { harden }
 import ./isa { Instruction, Register }
 import ./machine { Machine, State }
@@ -23,6 +23,29 @@ pub fn runs_the_same(original: [Instruction], budget: Size, readings: [u16], ste
   true
 }
 
+// Runs both versions in the same way. Returns false if added instructions ever hold the program up
+// for longer than they may, so `steps` hardened instructions include a sixth as many of its own.
+pub fn keeps_moving(original: [Instruction], budget: Size, readings: [u16], steps: Size) -> Bool {
+  claim if succeeds { result }
+
+  hardened = harden(original, budget)
+  var plain = Machine {}, twin = Machine {}, added_in_a_row = 0
+  for _ in 0..steps {
+    invariant are_in_step(hardened, plain, twin)
+    invariant added_in_a_row >= 0 and leads_on(hardened, twin.address, 5 - added_in_a_row)
+
+    added_in_a_row = if is_added(hardened, twin) { added_in_a_row + 1 } else { 0 }
+    if added_in_a_row > 5 { return false }
+    _ = step_both(original, hardened, readings, edit plain, edit twin)
+  }
+
+  true
+}
+
+fn is_added(hardened: Hardened, twin: Machine) -> Bool {
+  hardened.notes[twin.address].role != :original
+}
+
 // Runs one hardened instruction, and the original's too unless that one was added.
 fn step_both(
   original: [Instruction],
@@ -35,8 +58,12 @@ fn step_both(
   claim result
   claim are_in_step(hardened, plain, twin)
 
-  is_added = hardened.notes[twin.address].role != :original
-  wanted: machine.Event = if is_added { :quiet } else { plain.step(original, readings) }
+  wanted: machine.Event = if is_added(hardened, twin) {
+    :quiet
+  } else {
+    plain.step(original, readings)
+  }
+
   event = twin.step(hardened.code, readings)
   event == wanted and event != :stopped(:check_tripped)
 }

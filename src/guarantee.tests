@@ -1,8 +1,9 @@
 import ./samples
 
-// The claim covers only the calls that return, so this shows that they do.
+// The claims cover only the calls that return, so this shows that they do.
 test "generated programs pass their audit and run the same" (seed: Int, spare_bytes: u8) {
   code = samples.program(seed, max_size: 60)
   budget = 4 * code.count(instruction => instruction.op == :write) + spare_bytes
   expect runs_the_same(code, budget, samples.readings, 200)
+  expect keeps_moving(code, budget, samples.readings, 200)
 }
