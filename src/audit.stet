@@ -1,5 +1,6 @@
 // Checks hardened code against its original, without trusting the pass that wrote it. The notes are
 // only hints: wrong ones can make good code fail the audit, but can't make bad code pass.
+import ./block_audit
 import ./isa { Instruction }
 import ./weave { Hardened, Note }
 
@@ -9,10 +10,11 @@ pub const max_added_in_a_row = 5
 pub fn passes(original: [Instruction], hardened: Hardened, budget: Size) -> Bool {
   claim if result { is_faithful(original, hardened) }
   claim if result { never_stalls(hardened) }
+  claim if result { block_audit.signs_every_block(original, hardened) }
 
   has_sound_notes(original, hardened)
     and has_short_additions(hardened)
-    and has_distinct_signatures(hardened)
+    and block_audit.passes(original, hardened)
     and checks_before_writes(hardened.code)
     and hardened.code.count(instruction => instruction.op == :check) * isa.instruction_bytes
       <= budget
@@ -109,8 +111,11 @@ pub spec fn leads_on(hardened: Hardened, address: Int, allowed: Int) -> Bool {
   instruction = hardened.code.get(address) else return false
   note = hardened.notes.get(address) else return false
   if note.role == :original { return true }
-  next = if instruction.op == :jmp { Int(instruction.value) } else { address + 1 }
-  allowed > 0 and leads_on(hardened, next, allowed - 1)
+  allowed > 0 and leads_on(hardened, after_addition(instruction, address), allowed - 1)
+}
+
+pub spec fn after_addition(instruction: Instruction, address: Int) -> Int {
+  if instruction.op == :jmp { Int(instruction.value) } else { address + 1 }
 }
 
 fn has_short_additions(hardened: Hardened) -> Bool {
@@ -138,16 +143,6 @@ fn soon_reaches_original(hardened: Hardened, start: Size) -> Bool {
   }
 
   false
-}
-
-// Each block has one update, and each update leaves a different value in the register.
-fn has_distinct_signatures(hardened: Hardened) -> Bool {
-  var left = List<u16>()
-  for address, note in hardened.notes {
-    if note.role == :update { left.push(note.expected ^ hardened.code[address].value) }
-  }
-
-  left == hardened.signatures and Set.of(left).size == left.size
 }
 
 // Every write follows a check in the same straight run, so no legal route can get around it.

@@ -93,3 +93,42 @@ test "the longest row of added instructions passes the audit, and a longer one f
   hardened.code[last].value = u16(last + 1)
   expect has_sound_notes(original, hardened) and not passes(original, hardened, 100)
 }
+
+test "a block with no update fails the audit, though it does what the original does" {
+  original = assemble("jz 1\nhalt")
+  var shared = harden(original, 0)
+  first = shared.notes[1]
+  shared.code = assemble("xori r15, {first.expected}\njz 2\nhalt")
+  shared.notes = [shared.notes[0], first, Note { ..first, origin: 1 }]
+  expect has_sound_notes(original, shared) and not passes(original, shared, 0)
+
+  // It doesn't help to leave the block's signature out, or to deny that it's a block.
+  shared.signatures.truncate(1)
+  expect not passes(original, shared, 0)
+  shared.block_of = [0, 0]
+  expect not passes(original, shared, 0)
+}
+
+test "a route around a block's update fails the audit" {
+  original = assemble("jmp 1\nhalt")
+  var skips = harden(original, 0)
+  [_, jump, _, halt] = copy skips.notes else panic("each block has an update and an instruction")
+
+  // The jump leads to a second halt, which runs with the first block's signature.
+  skips.code[1].value = 4
+  skips.code.push(Instruction { op: :halt })
+  skips.notes.push(Note { ..halt, expected: jump.expected })
+  expect has_sound_notes(original, skips)
+  for stage in [weave.Stage.entering, :signed] {
+    skips.notes[4].stage = stage
+    expect not passes(original, skips, 0)
+  }
+}
+
+test "a block that's never reached fails the audit if it's dropped" {
+  original = assemble("halt\nhalt")
+  var dropped = harden(original, 0)
+  dropped.code.truncate(2)
+  dropped.notes.truncate(2)
+  expect has_sound_notes(original, dropped) and not passes(original, dropped, 0)
+}

@@ -1,5 +1,8 @@
 // The proof that hardening doesn't change what a program does. Nothing here runs in the command.
+part block_guarantee
+
 import ./audit { is_faithful, leads_on }
+import ./block_audit { numbers_the_blocks, signs_every_block, starts_block }
 import ./harden { harden }
 import ./isa { Instruction, Register }
 import ./machine { Machine, State }
@@ -57,6 +60,9 @@ fn step_both(
   proved require is_faithful(original, hardened), are_in_step(hardened, plain, twin)
   claim result
   claim are_in_step(hardened, plain, twin)
+  claim if is_added(hardened, old twin) {
+    twin.address == audit.after_addition(hardened.code[old twin.address], old twin.address)
+  }
 
   wanted: machine.Event = if is_added(hardened, twin) {
     :quiet

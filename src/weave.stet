@@ -12,6 +12,11 @@ import ./signatures { Signature }
 
 pub type Role = original | update | adjustment | detour_jump | check
 
+// How far a legal path has come in the block that holds its next original instruction.
+pub type Stage =
+  | entering  // the block's update has yet to run
+  | signed    // it has run
+
 // What's known about one address of the hardened code, just before its instruction runs.
 pub data Note {
   role: Role,
@@ -19,6 +24,7 @@ pub data Note {
   origin: Size,    // the address of the next original instruction that will run
   expected: u16,   // what the signature register holds on any legal path
   returning: u16,  // what it will hold when this routine returns
+  stage: Stage,
 }
 
 pub data Hardened {
@@ -26,6 +32,7 @@ pub data Hardened {
   notes: List<Note>,  // one for each instruction
   register: Register,
   signatures: List<u16>,  // one for each block
+  block_of: List<Size>,   // the block of each original instruction
 }
 
 // The number of instructions that `weave` writes, apart from checks.
@@ -53,6 +60,7 @@ type Weaver {
   block: Size = 0,
   origin: Size = 0,
   expected: u16 = 0,
+  stage: Stage = :entering,
 }
 
 // The instruction at `address` is to name the start of the block `target`, once that's known.
@@ -67,9 +75,10 @@ pub fn weave(
   has_check: [Bool],
 ) -> Hardened {
   var weaver = Weaver { register, signatures: signatures.assign(blocks) }
-  var starts = List<Size>()
+  var starts = List<Size>(), block_of = List<Size>()
   for index, block in blocks {
     starts.push(weaver.code.size)
+    block_of.grow_to(block.end, index)
     weaver.add_block(index, block, code, has_check)
   }
 
@@ -83,7 +92,13 @@ pub fn weave(
   }
 
   inside = weaver.signatures.map(signature => signature.inside)
-  Hardened { code: take weaver.code, notes: take weaver.notes, register, signatures: inside }
+  Hardened {
+    code: take weaver.code,
+    notes: take weaver.notes,
+    register,
+    signatures: inside,
+    block_of,
+  }
 }
 
 fn Weaver.add_block(edit self, index: Size, block: Block, code: [Instruction], has_check: [Bool]) {
@@ -92,6 +107,7 @@ fn Weaver.add_block(edit self, index: Size, block: Block, code: [Instruction], h
   @origin = block.start
   @expected = signature.arriving
   @change_to(signature.inside, :update)
+  @stage = :signed
   for address in block.start..block.end {
     if has_check[address] {
       @add(Instruction { op: :check, a: @register, value: signature.inside }, :check)
@@ -106,6 +122,7 @@ fn Weaver.add_block(edit self, index: Size, block: Block, code: [Instruction], h
     @origin = address + 1
   }
 
+  @stage = :entering
   if block.next is some(next) { @adjust_to(@signatures[next].arriving) }
 }
 
@@ -143,5 +160,12 @@ fn Weaver.change_to(edit self, wanted: u16, role: Role) {
 fn Weaver.add(edit self, instruction: Instruction, role: Role) {
   @code.push(instruction)
   returning = @signatures[@block].returning
-  @notes.push(Note { role, block: @block, origin: @origin, expected: @expected, returning })
+  @notes.push(Note {
+    role,
+    block: @block,
+    origin: @origin,
+    expected: @expected,
+    returning,
+    stage: @stage,
+  })
 }
