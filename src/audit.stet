@@ -11,14 +11,19 @@ pub fn passes(original: [Instruction], hardened: Hardened, budget: Size) -> Bool
   claim if result { is_faithful(original, hardened) }
   claim if result { never_stalls(hardened) }
   claim if result { block_audit.signs_every_block(original, hardened) }
+  claim if result { fits(hardened.code, budget) }
 
   has_sound_notes(original, hardened)
     and has_short_additions(hardened)
     and block_audit.passes(original, hardened)
-    and checks_before_writes(hardened.code)
     and hardened.code.count(instruction => instruction.op == :check) * isa.instruction_bytes
       <= budget
     and hardened.code.size <= isa.max_instructions
+}
+
+// The checks are within the budget, and the whole is within code memory.
+pub spec fn fits(code: [Instruction], budget: Int) -> Bool {
+  4 * code.count(instruction => instruction.op == :check) <= budget and code.size <= 65_536
 }
 
 // The notes are right at the reset, and every instruction keeps them right.
@@ -143,20 +148,4 @@ fn soon_reaches_original(hardened: Hardened, start: Size) -> Bool {
   }
 
   false
-}
-
-// Every write follows a check in the same straight run, so no legal route can get around it.
-fn checks_before_writes(code: [Instruction]) -> Bool {
-  targets = Set.of(code.filter_map(instruction => {
-    if instruction.op.flow.has_target { Int(instruction.value) } else { none }
-  }))
-
-  var is_checked = false
-  for address, instruction in code {
-    if targets.has(address) or instruction.op.flow != :continues { is_checked = false }
-    if instruction.op == :check { is_checked = true }
-    if instruction.op == :write and not is_checked { return false }
-  }
-
-  true
 }

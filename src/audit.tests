@@ -54,14 +54,32 @@ test "a repeated signature fails the audit" {
   expect has_sound_notes(original, twins) and not passes(original, twins, 0)
 }
 
+// Audits a program that has just one check, before the instruction at this address.
+fn passes_with_check_at(program: Str, address: Size) -> Bool {
+  original = assemble(program)
+  has_check = List.filled_by(original.size, at => at == address)
+  passes(original, weave.weave(original, blocks.split(original), 15, has_check), 100)
+}
+
 test "a write that a legal route reaches with no check fails the audit" {
-  expect checks_before_writes(assemble("check r1, 0\nwrite r0, 0\nwrite r0, 0\njmp 0"))
-  expect not checks_before_writes(assemble("check r1, 0\nwrite r0, 0\njmp 1"))
-  expect not checks_before_writes(assemble("check r1, 0\ncall 3\nwrite r0, 0\nret"))
+  expect passes_with_check_at("write r0, 0\nwrite r0, 0\njmp 0", 0)
+  expect passes_with_check_at("shr r0\nwrite r0, 0\nhalt", 0)
+  expect not passes_with_check_at("write r0, 0\nwrite r0, 0\njmp 0", 1)
+  expect not passes_with_check_at("shr r0\nwrite r0, 0\njmp 1", 0)
+  expect not passes_with_check_at("call 2\nwrite r0, 0\nret", 0)
+  expect not passes_with_check_at("halt\nwrite r0, 0\nhalt", 0)
 
   original = assemble(source)
   unchecked = weave.weave(original, blocks.split(original), 15, List.filled(original.size, false))
   expect not passes(original, unchecked, 100)
+
+  // It doesn't help for the notes to say that there was one.
+  var boasts = copy unchecked
+  for edit note in boasts.notes {
+    if note.stage == :signed { note.stage = :checked }
+  }
+
+  expect not passes(original, boasts, 100)
 }
 
 test "added instructions that never lead on to the program's fail the audit" {
@@ -119,7 +137,7 @@ test "a route around a block's update fails the audit" {
   skips.code.push(Instruction { op: :halt })
   skips.notes.push(Note { ..halt, expected: jump.expected })
   expect has_sound_notes(original, skips)
-  for stage in [weave.Stage.entering, :signed] {
+  for stage in weave.Stage.all {
     skips.notes[4].stage = stage
     expect not passes(original, skips, 0)
   }

@@ -1,5 +1,6 @@
-// The part of the audit that's about blocks: each has a signature of its own, and no legal route
-// gets into one without its update. It finds the blocks afresh, and doesn't use the blocks module.
+// The part of the audit that's about blocks. Each has a signature of its own, no legal route gets
+// into one without its update, and none reaches a device write without one of that block's checks.
+// It finds the blocks afresh, and doesn't use the blocks module.
 import ./isa { Instruction }
 import ./weave { Hardened, Stage }
 
@@ -120,14 +121,20 @@ fn has_right_stage_at(hardened: Hardened, address: Int) -> Bool {
       if (note.expected ^ instruction.value) != signature { return false }
       :signed
     }
+    :check => {
+      if instruction.op != :check or instruction.value != signature { return false }
+      if note.stage == :entering or note.block != block { return false }
+      :checked
+    }
     :original => {
       if note.stage == :entering or note.block != block { return false }
+      if instruction.op == :write and note.stage != :checked { return false }
 
       // Only the adjustment before one of these can have taken the signature away.
       if flow is not :jumps | :calls | :returns and note.expected != signature { return false }
       if is_first(hardened, note.origin + 1) or flow != :continues { :entering } else { note.stage }
     }
-    :adjustment | :detour_jump | :check => note.stage
+    :adjustment | :detour_jump => note.stage
   }
 
   (not flow.reaches_next or has_stage(hardened, address + 1, stage))

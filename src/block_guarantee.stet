@@ -65,6 +65,41 @@ fn holds_signature(hardened: Hardened, plain: Machine, twin: Machine) -> Bool {
   twin.state.registers[hardened.register] == hardened.signatures[hardened.block_of[plain.address]]
 }
 
+// Watches a run in the same way. Returns false if it comes to a device write, and no check for that
+// block's signature has run during this visit to the block.
+pub fn checks_before_writing(
+  original: [Instruction],
+  budget: Size,
+  readings: [u16],
+  steps: Size,
+) -> Bool {
+  claim if succeeds { result }
+
+  hardened = harden(original, budget)
+  var plain = Machine {}, twin = Machine {}, was_checked = false
+  for _ in 0..steps {
+    invariant are_in_step(hardened, plain, twin), returns_to_new_blocks(hardened, twin)
+    invariant was_checked or hardened.notes[twin.address].stage != :checked
+
+    if hardened.code[twin.address].op == :write and not was_checked { return false }
+    was_checked = was_checked or is_at_own_check(hardened, plain, twin)
+    match step_visit(original, hardened, readings, edit plain, edit twin) {
+      :goes_on => {}
+      :ends => was_checked = false
+      :machine_stops => break
+    }
+  }
+
+  true
+}
+
+fn is_at_own_check(hardened: Hardened, plain: Machine, twin: Machine) -> Bool {
+  Instruction { op, a, value, .. } = hardened.code[twin.address]
+  op == :check
+    and a == hardened.register
+    and value == hardened.signatures[hardened.block_of[plain.address]]
+}
+
 type Visit = goes_on | ends | machine_stops
 
 // Takes a step in both versions, and says what became of the original's visit to its block.
@@ -81,6 +116,11 @@ fn step_visit(
   claim if result == :ends { hardened.notes[twin.address].stage == :entering }
   claim if result == :goes_on and hardened.notes[old twin.address].stage == :entering {
     hardened.notes[twin.address].stage == :entering or holds_signature(hardened, plain, twin)
+  }
+
+  claim if result == :goes_on and hardened.notes[twin.address].stage == :checked {
+    hardened.notes[old twin.address].stage == :checked
+      or is_at_own_check(hardened, old plain, old twin)
   }
 
   from = plain.address

@@ -6,5 +6,6 @@ test "generated programs pass their audit and run the same" (seed: Int, spare_by
   budget = 4 * code.count(instruction => instruction.op == :write) + spare_bytes
   expect runs_the_same(code, budget, samples.readings, 200)
   expect keeps_moving(code, budget, samples.readings, 200)
+  expect checks_before_writing(code, budget, samples.readings, 200)
   expect carries_signatures(code, budget, samples.readings, 200)
 }

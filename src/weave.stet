@@ -16,6 +16,7 @@ pub type Role = original | update | adjustment | detour_jump | check
 pub type Stage =
   | entering  // the block's update has yet to run
   | signed    // it has run
+  | checked   // and so has one of the block's checks
 
 // What's known about one address of the hardened code, just before its instruction runs.
 pub data Note {
@@ -111,6 +112,7 @@ fn Weaver.add_block(edit self, index: Size, block: Block, code: [Instruction], h
   for address in block.start..block.end {
     if has_check[address] {
       @add(Instruction { op: :check, a: @register, value: signature.inside }, :check)
+      @stage = :checked
     }
 
     if address == block.end - 1 and block.exit != :continues {
