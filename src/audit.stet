@@ -12,6 +12,7 @@ pub fn passes(original: [Instruction], hardened: Hardened, budget: Size) -> Bool
   claim if result { never_stalls(hardened) }
   claim if result { block_audit.signs_every_block(original, hardened) }
   claim if result { fits(hardened.code, budget) }
+  claim if result { isa.is_storable(hardened.code) }
 
   has_sound_notes(original, hardened)
     and has_short_additions(hardened)
@@ -19,6 +20,7 @@ pub fn passes(original: [Instruction], hardened: Hardened, budget: Size) -> Bool
     and hardened.code.count(instruction => instruction.op == :check) * isa.instruction_bytes
       <= budget
     and hardened.code.size <= isa.max_instructions
+    and not hardened.code.any(instruction => instruction.has_stray_bits())
 }
 
 // The checks are within the budget, and the whole is within code memory.

@@ -150,3 +150,11 @@ test "a block that's never reached fails the audit if it's dropped" {
   dropped.notes.truncate(2)
   expect has_sound_notes(original, dropped) and not passes(original, dropped, 0)
 }
+
+test "an addition that an image can't hold fails the audit" {
+  original = assemble(source)
+  var unreadable = harden(original, 100)
+  unreadable.code[0].b = 1
+  expect isa.decode(isa.encode(unreadable.code)) fails :not_an_instruction(0)
+  expect not passes(original, unreadable, 100)
+}

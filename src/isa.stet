@@ -68,7 +68,7 @@ pub fn Instruction.names(self, register: Register) -> Bool {
   (@op.operands.has_a and @a == register) or (@op.operands.has_b and @b == register)
 }
 
-fn Instruction.has_stray_bits(self) -> Bool {
+pub fn Instruction.has_stray_bits(self) -> Bool {
   operands = @op.operands
   (not operands.has_a and @a != 0)
     or (not operands.has_b and @b != 0)
@@ -103,12 +103,39 @@ const op_by_opcode: List<Op?> = List.filled_by(256, opcode => {
   if Op.all.find_where(op => op.opcode == opcode) is some(at) { Op.all[at] } else { none }
 })
 
+// The format that's described at the top of this file.
+pub spec fn spells(image: [u8], code: [Instruction]) -> Bool {
+  image.size == 4 * code.size
+    and every address in 0..code.size { spells_at(image, address, code[address]) }
+}
+
+spec fn spells_at(image: [u8], address: Int, instruction: Instruction) -> Bool {
+  at = 4 * address
+  0 <= at
+    and at + 4 <= image.size
+    and image[at] == instruction.op.opcode
+    and image[at + 1] == 16 * instruction.a + instruction.b
+    and image[at + 2] + 256 * image[at + 3] == instruction.value
+}
+
+pub spec fn is_storable(code: [Instruction]) -> Bool {
+  code.size <= 65_536 and every instruction in code { not instruction.has_stray_bits() }
+}
+
 pub fn decode(image: [u8]) -> List<Instruction> {
+  claim if succeeds { spells(image, result) and is_storable(result) }
+  claim every stored: List<Instruction> {
+    if spells(image, stored) and is_storable(stored) { succeeds and result == stored }
+  }
+
   if image.size > max_image_bytes { fail BadImage.too_large }
   if image.size % instruction_bytes != 0 { fail BadImage.cut_short }
 
   var code = List<Instruction>()
   for at in 0..image.size by instruction_bytes {
+    invariant at == 4 * code.size and is_storable(code)
+    invariant every address in 0..code.size { spells_at(image, address, code[address]) }
+
     op = op_by_opcode[image[at]] else fail BadImage.not_an_instruction(code.size)
     registers = image[at + 1]
     instruction = Instruction {
@@ -126,8 +153,13 @@ pub fn decode(image: [u8]) -> List<Instruction> {
 }
 
 pub fn encode(code: [Instruction]) -> List<u8> {
+  claim spells(result, code)
+
   var image = List<u8>()
-  for instruction in code {
+  for address, instruction in code {
+    invariant image.size == 4 * address
+    invariant every earlier in 0..address { spells_at(image, earlier, code[earlier]) }
+
     image.extend([instruction.op.opcode, u8(instruction.a * 16 + instruction.b)])
     image.put_le16(instruction.value)
   }

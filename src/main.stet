@@ -47,6 +47,19 @@ fn read_image(path: Path) -> List<Instruction> {
 }
 
 fn harden_image(image: Path, out: Path, budget: Size) {
+  // The one file that's saved decodes to the hardened form of the one that was read, so all that's
+  // proved of `harden` is true of it.
+  claim before io.save(path, saved, _) {
+    path == out and any io.read(from, _) returned contents {
+      from == image and any harden.harden(original, allowed) returned hardened {
+        isa.spells(contents, original) and allowed == budget and isa.decode(saved) == hardened.code
+      }
+    }
+  }
+
+  claim if succeeds { io.save returned _ }
+  claim never uses files except [files.read, io.is_same_file, io.save]
+
   if io.is_same_file(image, out) { fail Misuse.output_is_input }
   hardened = harden.harden(read_image(image), budget)
   io.save(out, isa.encode(hardened.code))
