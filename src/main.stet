@@ -57,7 +57,13 @@ fn harden_image(image: Path, out: Path, budget: Size) {
     }
   }
 
-  claim if succeeds { io.save returned _ }
+  // What's printed is the report on that same code.
+  claim before io.write_stdout(text) {
+    last harden.harden returned hardened and text == report.report(hardened).bytes
+  }
+
+  claim harden.harden.calls.size <= 1
+  claim if succeeds { io.save returned _ and io.write_stdout returned _ }
   claim never uses files except [files.read, io.is_same_file, io.save]
 
   if io.is_same_file(image, out) { fail Misuse.output_is_input }

@@ -25,3 +25,20 @@ pub fn program(seed: Int, max_size: Int = 24) -> List<Instruction> {
 }
 
 pub const readings: List<u16> = [3, 0, 65_535, 1, 2, 40_000, 0, 7, 1, 1, 0, 5]
+
+// Returns every program of this size with no route to nowhere, using one operation of each kind.
+pub fn every_program(size: Size) -> List<List<Instruction>> {
+  var choices = List<Instruction>()
+  for op in [Op.shr, :write, :ret, :halt] { choices.push(Instruction { op }) }
+  for op in [Op.jz, :jmp, :call] {
+    for target in 0..size { choices.push(Instruction { op, value: u16(target) }) }
+  }
+
+  var programs =
+    choices.filter(last => not last.op.flow.reaches_next).map(last => List.filled(1, last))
+  for _ in 1..size {
+    programs = programs.flat_map(rest => choices.map(first => List.filled(1, first) + rest))
+  }
+
+  programs
+}

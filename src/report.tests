@@ -1,0 +1,232 @@
+// These tests read the report as a user would, and judge it by a model that shares nothing with the
+// blocks and gaps modules.
+import ./blocks
+import ./checks
+import ./harden { harden }
+import ./isa { Instruction }
+import ./samples
+
+data PrintedBlock { signature: Int, was_at: List<Int>, is_at: List<Int>, writes: Int, checks: Int }
+
+data Printed {
+  blocks: List<PrintedBlock> = [],
+  from_any_block: Map<Int, Text> = Map(),  // what can follow a jump to each address
+  pairs: Set<(Int, Int)> = Set(),          // a block, and an address that it can jump to
+}
+
+fn number_in(text: Str) -> Int {
+  text.trim().trim_prefix("b").to_int() else panic("not a number")
+}
+
+fn around(text: Str, separator: Str) -> (Str, Str) {
+  (before, some(after)) = text.cut_text(separator) else panic("the line has the wrong form")
+  (before, after)
+}
+
+// Reads text such as "3-5, 9".
+fn addresses_in(text: Str) -> List<Int> {
+  var addresses = List<Int>()
+  for span in text.split(',') {
+    (first, last) = span.cut('-')
+    for address in number_in(first)..=number_in(last else first) { addresses.push(address) }
+  }
+
+  addresses
+}
+
+fn read_report(text: Str) -> Printed {
+  var printed = Printed {}
+  (top, list) = around(text, "\nWrong jumps between blocks that could go unnoticed:\n")
+  for line in around(top, "checks\n").1.lines() {
+    cells = line.split_text("  ").filter(cell => not cell.is_blank())
+    [name, signature, was_at, is_at, writes, checks] = cells else panic("a row has six cells")
+    expect number_in(name) == printed.blocks.size
+    printed.blocks.push(PrintedBlock {
+      signature: number_in(signature),
+      was_at: addresses_in(was_at),
+      is_at: addresses_in(is_at),
+      writes: number_in(writes),
+      checks: number_in(checks),
+    })
+  }
+
+  for line in list.lines() {
+    if line.starts_with("  ") and line != "  none" { printed.read_entry(line.trim()) }
+  }
+
+  printed
+}
+
+fn Printed.read_entry(edit self, line: Str) {
+  (from, rest) = around(line, " -> ")
+  (to, reason) = around(rest, ": ")
+  if from == "any block" {
+    for address in @read_place(to) { @from_any_block[address] = reason }
+    return
+  }
+
+  for place in to.split(',') {
+    for address in @read_place(place) {
+      for block in from.split(',') { @pairs.add((number_in(block), address)) }
+    }
+  }
+}
+
+// Reads text such as "b2 at 3-5", which has to agree with the table.
+fn Printed.read_place(self, text: Str) -> List<Int> {
+  (block, spans) = around(text, " at ")
+  addresses = addresses_in(spans)
+  expect addresses.all(address => @blocks[number_in(block)].is_at.has(address))
+  addresses
+}
+
+// Follows every route from an address, with each branch going both ways. Returns the words for the
+// worst that can happen before a check trips, or none if one always trips first.
+fn worst_after(hardened: Hardened, start: Int, start_value: u16) -> Str? {
+  var places: List<(Int, u16)> = [(start, start_value)], halts = false, returns = false
+
+  // A route that's longer than the code has a loop.
+  for _ in 0..=hardened.code.size {
+    if places.is_empty() { break }
+    for (address, value) in replace(edit places, []) {
+      instruction = hardened.code[address]
+      op = instruction.op
+      if op == :write { return "can write to a device before a check" }
+      if op == :check and value != instruction.value { continue }
+      halts = halts or op == :halt
+      returns = returns or op == :ret
+
+      left = value_after(hardened, address, value)
+      if op.flow.has_target { places.push_unique((instruction.value, left)) }
+      if op.flow is :continues | :branches { places.push_unique((address + 1, left)) }
+    }
+  }
+
+  if halts { return "can halt before a check" }
+  if returns { return "can return before a check" }
+  if places.is_empty() { none } else { "can loop forever before a check" }
+}
+
+fn value_after(hardened: Hardened, address: Int, value: u16) -> u16 {
+  instruction = hardened.code[address]
+  is_change = instruction.op == :xori and instruction.a == hardened.register
+  if is_change { value ^ instruction.value } else { value }
+}
+
+// Returns the calls of the routine that an instruction is in, which is all that's joined to it
+// without a call or a return.
+fn calls_of_routine(original: [Instruction], member: Int) -> List<Int> {
+  var links = List<(Int, Int)>()
+  for address, instruction in original {
+    if instruction.op.flow.reaches_next { links.push((address, address + 1)) }
+    if instruction.op.flow is :jumps | :branches { links.push((address, instruction.value)) }
+  }
+
+  var routine = Set.of([member]), calls = List<Int>()
+  while links.first_where(((a, b)) => routine.has(a) != routine.has(b)) is some((a, b)) {
+    routine.extend([a, b])
+  }
+
+  for address, instruction in original {
+    if instruction.op == :call and routine.has(instruction.value) { calls.push(address) }
+  }
+
+  calls
+}
+
+// Returns the hardened addresses where a block's own routes lead, as README.md describes them.
+fn own_routes(
+  original: [Instruction],
+  code: [Instruction],
+  printed: Printed,
+  block: Int,
+) -> List<Int> {
+  last = printed.blocks[block].was_at.last() else panic("a block isn't empty")
+  exit = original[last]
+  var places = List<Int>()
+  for other in printed.blocks {
+    start = other.was_at[0]
+    is_target = exit.op.flow.has_target and start == exit.value
+    if is_target or (exit.op.flow.reaches_next and start == last + 1) {
+      places.push(other.is_at[0])
+    }
+  }
+
+  tops = copy places
+  for address, instruction in code {
+    if instruction.op == :jmp and tops.has(instruction.value) { places.push(address) }
+  }
+
+  if exit.op == :ret and calls_of_routine(original, last)[..] is [call] {
+    caller = printed.blocks.first_where(other => other.was_at.has(call)) else panic("it's listed")
+    for address in caller.is_at {
+      if code[address].op == :call { places.push(address + 1) }
+    }
+  }
+
+  places
+}
+
+fn expect_right_table(original: [Instruction], hardened: Hardened, printed: Printed) {
+  code = hardened.code
+  expect printed.blocks.flat_map(block => block.was_at) == List.filled_by(original.size, at => at)
+  expect printed.blocks.flat_map(block => block.is_at).sorted()
+    == List.filled_by(code.size, at => at)
+  for index, block in printed.blocks {
+    expect block.was_at.all(address => hardened.block_of[address] == index)
+
+    top = block.is_at[0]
+    expect block.signature == value_after(hardened, top, hardened.notes[top].expected)
+    expect block.writes == block.was_at.count(address => original[address].op == :write)
+    expect block.checks == block.is_at.count(address => code[address].op == :check)
+  }
+}
+
+// The model takes the register's value on a legal path from the notes, which are proved right.
+fn expect_right_report(original: [Instruction], hardened: Hardened) {
+  printed = read_report(report(hardened))
+  expect_right_table(original, hardened, printed)
+
+  // A list that named everything would be complete too, so this asks for exactly the right words.
+  for to, note in hardened.notes {
+    expect printed.from_any_block.get(to) == worst_after(hardened, to, note.expected ^ 1)
+  }
+
+  for index, block in printed.blocks {
+    routes = own_routes(original, hardened.code, printed, index)
+    values =
+      Set.of(block.is_at.map(from => value_after(hardened, from, hardened.notes[from].expected)))
+    for to, note in hardened.notes {
+      if printed.pairs.has((index, to)) {
+        expect values.has(note.expected)
+        continue
+      }
+
+      if printed.from_any_block.has(to) { continue }
+      for value in values {
+        is_blind_spot = value == note.expected and (block.is_at.has(to) or routes.has(to))
+        if not is_blind_spot { expect worst_after(hardened, to, value) is none }
+      }
+    }
+  }
+}
+
+test "the printed list has every wrong jump that any route could miss" (
+  seed: Int,
+  spare_checks: u8,
+) {
+  set_time_limit(120s)
+  original = samples.program(seed)
+  required = checks.wishlist(original, blocks.split(original)).required
+  expect_right_report(original, harden(original, 4 * (required + spare_checks % 16)))
+}
+
+test "the printed list is right for every small program, at every budget" {
+  set_time_limit(120s)
+  for original in samples.every_program(each(1..=4)) {
+    for allowed in 0..=original.size {
+      hardened = harden(original, 4 * allowed) catch harden.Refusal(:over_budget(_, _)) { continue }
+      expect_right_report(original, hardened)
+    }
+  }
+}

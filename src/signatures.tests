@@ -1,0 +1,22 @@
+import ./assembler { assemble }
+import ./blocks
+import ./harden { harden }
+
+// The list of wrong jumps relies on this, and the programs that test the list are all small.
+test "no block, merge or routine shares its value, in a program that nearly fills code memory" {
+  count = 6500
+  callers = List.filled_by(count, n => "jz call{n}\ncall{n}: call routine{n}\n")
+  routines = List.filled_by(count, n => "routine{n}: ret\n")
+  code = assemble("{callers.join("")}halt\n{routines.join("")}")
+  expect harden(code, 0).code.size > 65_000
+
+  all_blocks = blocks.split(code)
+  var values: List<u16> = [0]
+  for index, signature in assign(all_blocks) {
+    values.push(signature.inside)
+    if all_blocks[index].is_merge() { values.push(signature.arriving) }
+    if all_blocks[index].exit == :returns { values.push(signature.returning) }
+  }
+
+  expect values.size == 5 * count + 2 and Set.of(values).size == values.size
+}
