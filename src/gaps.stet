@@ -2,6 +2,7 @@
 // leave the signature wrong but do something before any check sees it, and those that leave it
 // right.
 import graph { Graph }
+import ./isa { Instruction }
 import ./weave { Hardened }
 
 // What can happen before a check, with the worst first. A return counts because a wrong jump can
@@ -16,6 +17,11 @@ pub table Escape | description: Str {
 // Says for each address what could follow a wrong jump to it. None means that every route from
 // there meets a check first, and that check trips, since updates never put a wrong signature right.
 pub fn escapes(hardened: Hardened) -> List<Escape?> {
+  claim result.size == hardened.code.size
+  claim every address in 0..result.size {
+    if result[address] is none { meets_check(hardened.code, address, hardened.code.size) }
+  }
+
   code = hardened.code
   routes = Graph.filled_by(code.size, (edit unchecked, address) => {
     op = code[address].op
@@ -24,23 +30,73 @@ pub fn escapes(hardened: Hardened) -> List<Escape?> {
     if op.flow is :continues | :branches { unchecked.add(address + 1) }
   })
 
-  components = routes.strongly_connected_components()
+  is_caught = find_caught(code, routes.postorder(List.filled_by(code.size, address => address)))
+  can_write = routes.ancestors(code.map(instruction => instruction.op == :write))
+  can_halt = routes.ancestors(code.map(instruction => instruction.op == :halt))
+  can_return = routes.ancestors(code.map(instruction => instruction.op == :ret))
+  List.filled_by(code.size, address => {
+    if is_caught[address] { return none }
+    if can_write[address] { return :writes }
+    if can_halt[address] { return :halts }
+    if can_return[address] { :returns } else { :loops }
+  })
+}
 
-  var found: List<Escape?> = List.filled(code.size, none)
-  for escape in Escape.all {
-    is_goal = List.filled_by(code.size, address => match escape {
-      :writes => code[address].op == :write
-      :halts => code[address].op == :halt
-      :returns => code[address].op == :ret
-      :loops => routes.is_on_cycle(components, address)
-    })
+// Every route from this address runs a check within so many steps, and doesn't escape before that.
+pub spec fn meets_check(code: [Instruction], address: Int, steps: Int) -> Bool {
+  decreases steps
 
-    for address, can_reach in routes.ancestors(is_goal) {
-      if can_reach and found[address] is none { found[address] = escape }
+  if steps <= 0 { return false }
+  instruction = code.get(address) else return false
+  op = instruction.op
+  op == :check
+    or (op is not :write | :halt | :ret
+      and (not op.flow.has_target or meets_check(code, instruction.value, steps - 1))
+      and (op is :jmp | :call or meets_check(code, address + 1, steps - 1)))
+}
+
+// An address only counts as caught once all that it leads to do. So `order` should have those
+// first, but a wrong order could only make the list longer.
+fn find_caught(code: [Instruction], order: [u32]) -> List<Bool> {
+  claim result.size == code.size
+  claim every address in 0..code.size {
+    if result[address] { meets_check(code, address, code.size) }
+  }
+
+  var is_caught = List.filled(code.size, false)
+  for done in 0..code.size {
+    invariant is_caught.size == code.size
+    invariant every other in 0..code.size {
+      if is_caught[other] { meets_check(code, other, done) }
+    }
+
+    prove every other in 0..code.size {
+      if is_caught[other] { meets_check(code, other, done + 1) }
+    } by {
+      more_steps_will_do(code, other, done)
+    }
+
+    address = Int(order[done])
+    Instruction { op, value, .. } = code[address]
+    is_caught[address] = match op.flow {
+      :continues => op == :check or (op != :write and is_caught[address + 1])
+      :branches => is_caught[address + 1] and is_caught[value]
+      :jumps | :calls => is_caught[value]
+      :returns | :halts => false
     }
   }
 
-  found
+  is_caught
+}
+
+proof fn more_steps_will_do(code: [Instruction], address: Int, steps: Int) {
+  decreases steps
+  claim if meets_check(code, address, steps) { meets_check(code, address, steps + 1) }
+
+  if steps > 0 and code.get(address) is some(instruction) {
+    more_steps_will_do(code, instruction.value, steps - 1)
+    more_steps_will_do(code, address + 1, steps - 1)
+  }
 }
 
 pub table Likeness | description: Str {

@@ -1,8 +1,9 @@
 // The proof that hardening doesn't change what a program does. Nothing here runs in the command.
-part block_guarantee
+part block_guarantee, gap_guarantee
 
 import ./audit { is_faithful, leads_on }
 import ./block_audit { numbers_the_blocks, signs_every_block, starts_block }
+import ./gaps { escapes, meets_check }
 import ./harden { harden }
 import ./isa { Instruction, Register }
 import ./machine { Machine, State }

@@ -9,3 +9,8 @@ test "generated programs pass their audit and run the same" (seed: Int, spare_by
   expect checks_before_writing(code, budget, samples.readings, 200)
   expect carries_signatures(code, budget, samples.readings, 200)
 }
+
+test "a jump to any address of a generated program is listed or caught" (seed: Int, to: u8) {
+  code = samples.program(seed)
+  expect catches_unlisted_jump(code, 1000, samples.readings, Machine { address: to })
+}

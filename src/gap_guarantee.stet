@@ -1,0 +1,74 @@
+// What it means for a run that an address has no "any block" line in the list of wrong jumps.
+part of guarantee
+
+// Runs hardened code on from a wrong jump, which may have left the machine in any state at all.
+// Returns false if the jump could have gone unnoticed, although its address isn't listed and the
+// signature is wrong for it.
+pub fn catches_unlisted_jump(
+  original: [Instruction],
+  budget: Size,
+  readings: [u16],
+  take strayed: Machine,
+) -> Bool {
+  claim if succeeds { result }
+
+  hardened = harden(original, budget)
+  code = hardened.code
+  if strayed.address >= code.size {
+    return strayed.step(code, readings) == :stopped(:outside_image)
+  }
+
+  if escapes(hardened)[strayed.address] is not none { return true }
+  if not has_wrong_signature(hardened, strayed) { return true }
+
+  var steps_left = code.size
+  while steps_left > 0 {
+    invariant meets_check(code, strayed.address, steps_left), has_wrong_signature(hardened, strayed)
+
+    if code[strayed.address].op is :write | :halt | :ret { return false }
+    if step_astray(original, hardened, readings, edit strayed) is :stopped(stop) {
+      return stop.is_fault or stop == :out_of_readings
+    }
+
+    steps_left -= 1
+  }
+
+  false
+}
+
+// A wrong signature stays wrong, and no check lets it by.
+fn step_astray(
+  original: [Instruction],
+  hardened: Hardened,
+  readings: [u16],
+  edit strayed: Machine,
+) -> machine.Event {
+  proved require is_faithful(original, hardened), has_wrong_signature(hardened, strayed)
+  proved require hardened.code[strayed.address].op != :ret
+  claim has_wrong_signature(hardened, strayed)
+  claim if hardened.code[old strayed.address].op == :check { result == :stopped(:check_tripped) }
+  claim if result is not :stopped(_) {
+    instruction = hardened.code[old strayed.address]
+    (instruction.op.flow.has_target and strayed.address == instruction.value)
+      or (instruction.op is not :jmp | :call and strayed.address == old strayed.address + 1)
+  }
+
+  claim if result == :stopped(:halted) { hardened.code[old strayed.address].op == :halt }
+  claim result != :stopped(:out_of_steps)
+
+  proof xor_keeps_apart(
+    hardened.notes[strayed.address].expected,
+    strayed.state.registers[hardened.register],
+    hardened.code[strayed.address].value,
+  )
+  strayed.step(hardened.code, readings)
+}
+
+proof fn xor_keeps_apart(left: u16, right: u16, change: u16) {
+  claim ((left ^ change) == (right ^ change)) == (left == right) by bits
+}
+
+fn has_wrong_signature(hardened: Hardened, strayed: Machine) -> Bool {
+  hardened.notes.get(strayed.address) is some(note)
+    and note.expected != strayed.state.registers[hardened.register]
+}
