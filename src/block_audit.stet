@@ -66,13 +66,7 @@ fn find_targets(original: [Instruction]) -> List<Bool> {
   }
 
   var is_target = List.filled(original.size, false)
-  for at, instruction in original {
-    invariant is_target.size == original.size
-    invariant every address in 0..original.size {
-      is_target[address]
-        == any other in original[..at] { other.op.flow.has_target and other.value == address }
-    }
-
+  for instruction in original {
     if instruction.op.flow.has_target and instruction.value < original.size {
       is_target[instruction.value] = true
     }

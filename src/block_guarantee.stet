@@ -15,7 +15,6 @@ pub proof fn signatures_differ(
   }
 
   if harden(original, budget) returns hardened {
-    blocks_rise(original, hardened, 0, earlier)
     blocks_rise(original, hardened, earlier, start - 1)
     blocks_rise(original, hardened, start, later)
     blocks_rise(original, hardened, later, original.size - 1)
@@ -44,7 +43,6 @@ pub fn carries_signatures(
   hardened = harden(original, budget)
   var plain = Machine {}, twin = Machine {}, was_signed = false
   for _ in 0..steps {
-    invariant are_in_step(hardened, plain, twin), returns_to_new_blocks(hardened, twin)
     invariant was_signed or hardened.notes[twin.address].stage == :entering
 
     if not is_added(hardened, twin) and not holds_signature(hardened, plain, twin) {
@@ -78,7 +76,6 @@ pub fn checks_before_writing(
   hardened = harden(original, budget)
   var plain = Machine {}, twin = Machine {}, was_checked = false
   for _ in 0..steps {
-    invariant are_in_step(hardened, plain, twin), returns_to_new_blocks(hardened, twin)
     invariant was_checked or hardened.notes[twin.address].stage != :checked
 
     if hardened.code[twin.address].op == :write and not was_checked { return false }

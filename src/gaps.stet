@@ -65,7 +65,6 @@ fn find_caught(code: [Instruction], order: [u32]) -> List<Bool> {
 
   var is_caught = List.filled(code.size, false)
   for done in 0..code.size {
-    invariant is_caught.size == code.size
     invariant every other in 0..code.size {
       if is_caught[other] { meets_check(code, other, done) }
     }

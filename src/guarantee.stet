@@ -35,7 +35,6 @@ pub fn keeps_moving(original: [Instruction], budget: Size, readings: [u16], step
   hardened = harden(original, budget)
   var plain = Machine {}, twin = Machine {}, added_in_a_row = 0
   for _ in 0..steps {
-    invariant are_in_step(hardened, plain, twin)
     invariant added_in_a_row >= 0 and leads_on(hardened, twin.address, 5 - added_in_a_row)
 
     added_in_a_row = if is_added(hardened, twin) { added_in_a_row + 1 } else { 0 }

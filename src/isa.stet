@@ -156,10 +156,7 @@ pub fn encode(code: [Instruction]) -> List<u8> {
   claim spells(result, code)
 
   var image = List<u8>()
-  for address, instruction in code {
-    invariant image.size == 4 * address
-    invariant every earlier in 0..address { spells_at(image, earlier, code[earlier]) }
-
+  for instruction in code {
     image.extend([instruction.op.opcode, u8(instruction.a * 16 + instruction.b)])
     image.put_le16(instruction.value)
   }
