@@ -9,6 +9,7 @@ pub proof fn signatures_differ(
   start: Int,
   later: Int,
 ) {
+  require isa.is_storable(original)  // Every image that decodes is.
   require 0 <= earlier < start <= later < original.size, starts_block(original, start)
   claim if harden(original, budget) returns hardened {
     hardened.signatures[hardened.block_of[earlier]] != hardened.signatures[hardened.block_of[later]]

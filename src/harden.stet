@@ -25,7 +25,10 @@ Refusal is Shown {
 
 // `budget` is the most bytes to spend on checks.
 pub fn harden(code: [Instruction], budget: Size) -> Hardened {
+  // `isa.decode` is proved never to return such an instruction.
+  require not code.any(instruction => instruction.has_stray_bits())
   claim if succeeds { audit.passes(code, result, budget) }
+  claim if succeeds { audit.fits(result.code, budget) }
 
   all_blocks = blocks.split(code)
   if code.any(instruction => instruction.op == :check) { fail Refusal.already_has_checks }
