@@ -7,6 +7,8 @@
   and adjustments can't be left out, so they only have to fit in code memory.
 - **When is a wrong jump noticed in time?** It's taken to be unnoticed if the program can write to a
   device, halt, return or loop forever before a check trips.
+- **Is a wrong start a wrong jump?** It's taken not to be, since the reset isn't a block. The "any
+  block" lines cover it anyway, except where it lands on a `call` or `jmp` to address 0.
 
 ## Rules that must always hold
 1. A legal path never trips a check.
@@ -23,6 +25,8 @@
   off its end, even in code that's never reached.
 - It refuses an image that has a `check` already, and a program that names all sixteen registers.
 - Without `--budget`, it adds every check that fits in code memory.
+- A routine is all the blocks that are joined without a call or a return, so subroutines that jump
+  into each other count as one.
 - Unreachable blocks are kept, and are hardened and checked like the rest.
 - The same image and budget always give the same output.
 - An output file can't be the command's input.

@@ -51,8 +51,10 @@ of them is the right place to go. No budget helps with these.
 
 Signatures also can't see a jump within a block, or a block's own route taken at the wrong time, as
 when a branch goes the wrong way. Landing on a `jmp` to where that route leads counts as taking it.
-These aren't listed. The list supposes one wrong jump and no other damage, and that the processor
-faults on a jump to outside the image, as the simulator does.
+A `ret` has a route of its own only if its routine has just one call, and it leads to just after that.
+These aren't listed. The list supposes one wrong jump, which follows an instruction, and no other
+damage. It also supposes that the processor faults on a jump to outside the image, as the simulator
+does.
 
 ## The processor
 It has sixteen 16-bit registers `r0` to `r15`, a zero and a carry flag, 1,024 words of data memory,
@@ -78,22 +80,41 @@ In assembly, N is decimal or `0x` hexadecimal, and T is a label or a number. `na
 and `;` starts a comment.
 
 ## How sure is it?
-**Checked on every build.** An audit (src/audit.stet) compares the hardened code with the original,
-and the command panics rather than write code that fails it. It checks that every block has a
-different signature, that every device write follows a check in its own block, that the checks are
-within the budget, and that each instruction keeps the register right and the program unchanged.
+**Checked on every build.** An audit (src/audit.stet and src/block_audit.stet) compares the hardened
+code with the original, and the command panics rather than write code that fails it. It finds the
+original's blocks for itself. It checks that each has an update and a different signature, that no
+route reaches a device write without a check of that block, that the checks are within the budget,
+and that each instruction keeps the register right and the program unchanged.
 
-**Proved,** for the processor as src/machine.stet simulates it:
-- Once code has passed that audit, no run of it from a reset trips a check, whatever its readings
-  and however long it runs (src/guarantee.stet).
-- In such a run, added instructions never disturb the program's registers, flags or memory. Each of
-  the others writes, stops and computes just as the original's did.
+**Proved** of any code that has passed that audit, on the processor as src/machine.stet simulates
+it. A run here starts at a reset, and can have any readings and any length.
+- No run trips a check (src/guarantee.stet).
+- Added instructions never disturb the program's registers, flags or memory. Each of the others
+  writes, stops and computes just as the original's did. At most five added ones run in a row, so
+  they always lead on to the program's.
+- Every block of the original has a different signature (src/block_guarantee.stet). In a run, the
+  register holds it at each of the block's instructions, except that an adjustment can come between
+  it and a `jmp`, `call` or `ret`.
+- In a run, each device write follows a check for its own block's signature, made since the program
+  last entered that block.
+- The checks cost no more than the budget, and the image fits in code memory.
+- Take a jump to an address that the search for "any block" gaps passes over, with a signature that's
+  wrong for that address. Whatever else the machine holds, it faults before it can write, halt or
+  return, and can't loop forever (src/gap_guarantee.stet), unless the simulator runs out of readings
+  first. Turning that search's answer into the report's lines is only tested.
+
+**Also proved:**
+- The bytes that `harden` saves decode to exactly the audited code, which was made from the bytes that
+  it read. The report that it prints is on that same code (src/main.stet and src/isa.stet).
 - Given how many checks are required and how much else is in the image, space is refused exactly
   when they exceed the budget or code memory. Working out those two numbers is only tested.
 
 **Only tested:**
-- That the pass's code passes the audit, and that added instructions always lead on to the program's.
-- That the list of wrong jumps is complete. The test tries a jump to every address, after each of the
-  first 60 steps of generated programs, and expects each to be caught unless it's listed, or is of
-  a kind that's said above not to be.
-- The order in which checks are bought, the assembler, the image format and the report.
+- That the pass's code passes the audit, on generated programs and on all small ones (up to four
+  instructions, with one operation of each kind). If it ever didn't, nothing would be written.
+- That the printed list is complete, and in particular that it has the wrong jumps that leave the
+  signature right. On those same programs, src/report.tests reads the report's text, tries a jump from
+  each instruction to every address, and follows both ways out of each branch. It expects each to be
+  caught unless it's listed, or is of a kind that's said above not to be.
+- That the simulator does what the table of instructions says, and that a save is all or nothing.
+- The order in which checks are bought, the assembler, and the rest of the report.

@@ -1,4 +1,5 @@
-// The proof that hardening doesn't change what a program does. Nothing here runs in the command.
+// The proof that hardening doesn't change what a program does. Its two parts build on that, to show
+// what the signatures and checks achieve. Nothing here runs in the command.
 part block_guarantee, gap_guarantee
 
 import ./audit { is_faithful, leads_on }
