@@ -1,9 +1,11 @@
 // These tests read the report as a user would, and judge it by a model that shares nothing with the
 // blocks and gaps modules.
+import ./assembler { assemble }
 import ./blocks
 import ./checks
 import ./harden { harden }
 import ./isa { Instruction }
+import ./machine { Stray }
 import ./samples
 
 data PrintedBlock { signature: Int, was_at: List<Int>, is_at: List<Int>, writes: Int, checks: Int }
@@ -229,4 +231,47 @@ test "the printed list is right for every small program, at every budget" {
       expect_right_report(original, hardened)
     }
   }
+}
+
+// Returns the values that a run writes, and how it stops.
+fn outcome(hardened: Hardened, stray: Stray?) -> (List<u16>, machine.Stop) {
+  var values = List<u16>()
+  ending = machine.run(hardened.code, [5], 1000, stray, write => values.push(write.value))
+  (values, ending.stop)
+}
+
+test "a jump into a routine that skips the call is listed" {
+  source = """
+            call pulse
+            halt
+    pulse:  set r0, 1
+            write r0, 2   ; heater on
+            call wait
+            jc abort
+            set r0, 0
+            write r0, 2   ; heater off
+            ret
+    wait:   read r1, 1
+            cmpi r1, 1
+            jc abort
+            ret
+    abort:  set r0, 0
+            write r0, 2
+            halt
+    """
+  hardened = harden(assemble(source), 1000)
+  expect outcome(hardened, none) == ([1, 0], :halted)
+
+  // From b2's write to the top of `wait`, which then returns to the caller of `pulse`.
+  expect outcome(hardened, Stray { from: 9, to: 21 }) == ([1], :halted)
+  expect read_report(report(hardened)).pairs.has((2, 21))
+}
+
+test "a jump out of a routine that skips the return is listed" {
+  hardened = harden(assemble("call outer\nhalt\nouter: call inner\nret\ninner: ret"), 1000)
+
+  // From just before the `ret` of b4, `inner`, to where it leads. Its return address is left
+  // behind.
+  expect hardened.code[16].op == :ret and hardened.code[8].op == :call
+  expect read_report(report(hardened)).pairs.has((4, 9))
 }
