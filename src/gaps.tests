@@ -48,21 +48,12 @@ fn is_noticed(take machine: Machine, hardened: Hardened, readings: [u16]) -> Boo
   false
 }
 
-// Whether landing at `to` is just one of the block's own routes, taken at the wrong time. A return
-// is one only if it has a single place to go, since all but one of several would be wrong.
+// Whether landing at `to` is just one of the block's own routes, taken at the wrong time. It isn't
+// if that skips a call or a return, since the stack would be wrong.
 fn is_own_route(all_blocks: [blocks.Block], hardened: Hardened, from: Size, to: Size) -> Bool {
-  block = all_blocks[from]
-  callers = all_blocks.filter(caller => {
-    caller.exit == :calls
-      and caller.target is some(callee)
-      and all_blocks[callee].routine == block.routine
-  })
-
-  if block.exit == :returns and callers[..] is [caller] {
-    return to > 0
-      and hardened.code[to - 1].op == :call
-      and hardened.notes[to - 1].origin == caller.end - 1
-  }
+  block = all_blocks[hardened.notes[from].block]
+  has_exited = hardened.code[from].op is :call | :ret or hardened.notes[from].origin == block.end
+  if block.exit is :calls | :returns and not has_exited { return false }
 
   top = if hardened.code[to].op == :jmp { Int(hardened.code[to].value) } else { to }
   note = hardened.notes[top]
@@ -81,12 +72,13 @@ test "every wrong jump that a simulation misses is on the list" (seed: Int, spar
   // After each step of a legal run, this tries a jump to each address.
   var machine = Machine {}
   for _ in 0..60 {
-    from = hardened.notes[machine.address].block
+    address = machine.address
+    from = hardened.notes[address].block
     if machine.step(hardened.code, readings) is :stopped(_) { return }
     for to, note in hardened.notes {
       is_listed =
         exposed[to] is not none or alike.any(group => group.from.has(from) and group.to.has(to))
-      if is_listed or note.block == from or is_own_route(all_blocks, hardened, from, to) {
+      if is_listed or note.block == from or is_own_route(all_blocks, hardened, address, to) {
         continue
       }
 

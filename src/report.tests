@@ -115,27 +115,6 @@ fn value_after(hardened: Hardened, address: Int, value: u16) -> u16 {
   if is_change { value ^ instruction.value } else { value }
 }
 
-// Returns the calls of the routine that an instruction is in, which is all that's joined to it
-// without a call or a return.
-fn calls_of_routine(original: [Instruction], member: Int) -> List<Int> {
-  var links = List<(Int, Int)>()
-  for address, instruction in original {
-    if instruction.op.flow.reaches_next { links.push((address, address + 1)) }
-    if instruction.op.flow is :jumps | :branches { links.push((address, instruction.value)) }
-  }
-
-  var routine = Set.of([member]), calls = List<Int>()
-  while links.first_where(((a, b)) => routine.has(a) != routine.has(b)) is some((a, b)) {
-    routine.extend([a, b])
-  }
-
-  for address, instruction in original {
-    if instruction.op == :call and routine.has(instruction.value) { calls.push(address) }
-  }
-
-  calls
-}
-
 // Returns the hardened addresses where a block's own routes lead, as README.md describes them.
 fn own_routes(
   original: [Instruction],
@@ -159,14 +138,13 @@ fn own_routes(
     if instruction.op == :jmp and tops.has(instruction.value) { places.push(address) }
   }
 
-  if exit.op == :ret and calls_of_routine(original, last)[..] is [call] {
-    caller = printed.blocks.first_where(other => other.was_at.has(call)) else panic("it's listed")
-    for address in caller.is_at {
-      if code[address].op == :call { places.push(address + 1) }
-    }
-  }
-
   places
+}
+
+// A route is the stack as well as the address. So a jump can't stand in for one while its block has
+// yet to push or pop.
+fn has_stack_work_left(code: [Instruction], block: PrintedBlock, from: Int) -> Bool {
+  block.is_at.any(address => address > from and code[address].op is :call | :ret)
 }
 
 fn expect_right_table(original: [Instruction], hardened: Hardened, printed: Printed) {
@@ -196,17 +174,23 @@ fn expect_right_report(original: [Instruction], hardened: Hardened) {
 
   for index, block in printed.blocks {
     routes = own_routes(original, hardened.code, printed, index)
-    values =
-      Set.of(block.is_at.map(from => value_after(hardened, from, hardened.notes[from].expected)))
+
+    // What the block can leave in the register, and whether its routes are open to a jump by then.
+    departures = Set.of(block.is_at.map(from => {
+      value = value_after(hardened, from, hardened.notes[from].expected)
+      (value, not has_stack_work_left(hardened.code, block, from))
+    }))
+
     for to, note in hardened.notes {
       if printed.pairs.has((index, to)) {
-        expect values.has(note.expected)
+        expect departures.any(((value, _)) => value == note.expected)
         continue
       }
 
       if printed.from_any_block.has(to) { continue }
-      for value in values {
-        is_blind_spot = value == note.expected and (block.is_at.has(to) or routes.has(to))
+      for (value, may_leave) in departures {
+        is_blind_spot =
+          value == note.expected and (block.is_at.has(to) or (may_leave and routes.has(to)))
         if not is_blind_spot { expect worst_after(hardened, to, value) is none }
       }
     }
