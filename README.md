@@ -46,15 +46,17 @@ The list errs on the safe side: a wrong jump that returns may well be caught in 
 
     b8 -> b4 at 16, b6 at 23: the signature fits each place that this routine returns to
 
-From any block on the left, the signature is right at every place on the right, although at most one
-of them is the right place to go. No budget helps with these.
+From any block on the left, the signature is right at every place on the right. Even the place that
+a `call` or `ret` leads to is listed, since a jump that skips one leaves the stack wrong. No budget
+helps with these.
 
-Signatures also can't see a jump within a block, or a block's own route taken at the wrong time, as
-when a branch goes the wrong way. Landing on a `jmp` to where that route leads counts as taking it.
-A `ret` has a route of its own only if its routine has just one call, and it leads to just after that.
-These aren't listed. The list supposes one wrong jump, which follows an instruction, and no other
-damage. It also supposes that the processor faults on a jump to outside the image, as the simulator
-does.
+Signatures also can't see a jump within a block, or a block's own route taken at the wrong time. That
+may be a branch that goes the wrong way, or a jump on to the next block that skips the rest of this
+one, device writes included. Landing on a `jmp` to where a route leads counts as taking it. These
+aren't listed.
+
+The list supposes one wrong jump, which follows an instruction, and no other damage. It also supposes
+that the processor faults on a jump to outside the image, as the simulator does.
 
 ## The processor
 It has sixteen 16-bit registers `r0` to `r15`, a zero and a carry flag, 1,024 words of data memory,

@@ -22,6 +22,6 @@ Wrong jumps between blocks that could go unnoticed:
   any block -> b7 at 25-28, 38-39: can loop forever before a check
   any block -> b8 at 31: can write to a device before a check
   any block -> b8 at 32-33: can return before a check
-  b3, b5, b7 -> b3 at 15, b5 at 22: the signature fits each call of this routine
+  b3, b5, b7 -> b3 at 15, b5 at 22, b7 at 25, b7 at 39: the signature fits each way into this routine
   b8 -> b4 at 16, b6 at 23: the signature fits each place that this routine returns to
 Signatures also miss a jump within a block, and a legal route taken at the wrong time.

@@ -99,25 +99,33 @@ proof fn more_steps_will_do(code: [Instruction], address: Int, steps: Int) {
 }
 
 pub table Likeness | description: Str {
-  same_callee      | "the signature fits each call of this routine"
+  same_callee      | "the signature fits each way into this routine"
   same_return      | "the signature fits each place that this routine returns to"
 }
 
 // The signature that any of these blocks leaves is right at each of these addresses.
 pub data Lookalike { likeness: Likeness, from: List<Size>, to: List<Size> }
 
-// Only adjustments make different blocks leave the same value. That value is right at the merge,
-// and at jumps straight to it, which are both the legal route. What's left is calls and returns.
+// The value that a block leaves is right at the top of the block that it leads to, and at jumps
+// straight there, which are both its own route. But a call or a return changes the stack too, so a
+// jump can't stand in for one, and every place where their values are right is a wrong one to land.
 pub fn lookalikes(hardened: Hardened) -> List<Lookalike> {
   var sources = Map<u16, Set<Size>>()
-  var calls = Map<u16, List<Size>>()
+  var entrances = Map<u16, List<Size>>()
   var returns = Map<u16, List<Size>>()
+  var passed_by_calls = Set<u16>()
   for address, note in hardened.notes {
     instruction = hardened.code[address]
-    if note.role == :adjustment {
+    if note.role is :update | :adjustment {
       sources.get_or_insert(note.expected ^ instruction.value, Set()).add(note.block)
-    } else if instruction.op == :call {
-      calls.get_or_insert(note.expected, []).push(address)
+    }
+
+    if note.role == :update or instruction.op is :call | :jmp {
+      entrances.get_or_insert(note.expected, []).push(address)
+    }
+
+    if instruction.op == :call {
+      passed_by_calls.add(note.expected)
       returns.get_or_insert(hardened.notes[address + 1].expected, []).push(address + 1)
     }
   }
@@ -125,13 +133,13 @@ pub fn lookalikes(hardened: Hardened) -> List<Lookalike> {
   var found = List<Lookalike>()
   for value, blocks in sources {
     from = blocks.keys().sorted()
-    if calls.get(value) is some(to) and from.size > 1 {
-      found.push(Lookalike { likeness: :same_callee, from, to })
+    if passed_by_calls.has(value) and entrances.get(value) is some(places) {
+      // A lone block's jump to its own call isn't between blocks.
+      to = places.filter(address => from != [hardened.notes[address].block])
+      if not to.is_empty() { found.push(Lookalike { likeness: :same_callee, from, to }) }
     }
 
-    if returns.get(value) is some(to) and to.size > 1 {
-      found.push(Lookalike { likeness: :same_return, from, to })
-    }
+    if returns.get(value) is some(to) { found.push(Lookalike { likeness: :same_return, from, to }) }
   }
 
   found

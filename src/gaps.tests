@@ -26,11 +26,16 @@ test "a check closes the gaps before it" {
     == "xori:caught call:caught xori:caught check:caught halt:halts xori:caught check:caught xori:returns ret:returns"
 }
 
-test "only a routine with several ways in has lookalikes" {
-  expect lookalikes(harden(assemble("call f\nhalt\nf: ret"), 0)).is_empty()
+test "only calls and returns have lookalikes" {
   expect lookalikes(harden(assemble("jz 3\njc 3\njmp 0\nhalt"), 0)).is_empty()
+  expect lookalikes(harden(assemble("call 0\nhalt"), 0)).is_empty()
+  expect lookalikes(harden(assemble("call f\nhalt\nf: ret"), 0)) == [
+    Lookalike { likeness: :same_callee, from: [0], to: [4] },
+    Lookalike { likeness: :same_return, from: [2], to: [2] },
+  ]
+
   expect lookalikes(harden(assemble("call f\ncall f\nhalt\nf: ret"), 0)) == [
-    Lookalike { likeness: :same_callee, from: [0, 1], to: [2, 5] },
+    Lookalike { likeness: :same_callee, from: [0, 1], to: [2, 5, 8] },
     Lookalike { likeness: :same_return, from: [3], to: [3, 6] },
   ]
 }
