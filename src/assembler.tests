@@ -67,3 +67,8 @@ test "a listing assembles to the code that it came from" (drawn: List<Instructio
 test "any text is assembled or refused" (source: Text) {
   _ = assemble(source) catch _ { return }
 }
+
+test "a comment ends at a lone carriage return" {
+  expect assemble("write r0, 2 ; heater off\rhalt\r")
+    == [Instruction { op: :write, value: 2 }, Instruction { op: :halt }]
+}
