@@ -68,6 +68,23 @@ test "any text is assembled or refused" (source: Text) {
   _ = assemble(source) catch _ { return }
 }
 
+table Ending | characters: Str {
+  lf         | "\n"
+  cr_lf      | "\r\n"
+  cr         | "\r"
+}
+
+test "each line counts once, however it ends" (lines: List<(u16, Bool, Ending)>) {
+  var source = ""
+  for (value, has_comment, ending) in lines {
+    source.add("set r0, {value}{if has_comment { " ; a note" } else { "" }}{ending.characters}")
+  }
+
+  expect assemble(source) == lines.map(((value, _, _)) => Instruction { op: :set, value })
+  expect mistake_in(source + "launch")
+    == Mistake { line_number: lines.size + 1, problem: :unknown_operation }
+}
+
 test "a comment ends at a lone carriage return" {
   expect assemble("write r0, 2 ; heater off\rhalt\r")
     == [Instruction { op: :write, value: 2 }, Instruction { op: :halt }]
