@@ -79,7 +79,7 @@ interrupts or computed jumps, and a program can't read its own code.
 | `call T`, `ret`, `halt` | calls, returns or stops | no |
 
 In assembly, N is decimal or `0x` hexadecimal, and T is a label or a number. `name:` defines a label,
-and `;` starts a comment.
+and `;` starts a comment. A line ends with LF, CR LF or CR.
 
 ## How sure is it?
 **Checked on every build.** An audit (src/audit.stet and src/block_audit.stet) compares the hardened

@@ -20,9 +20,12 @@ Mistake is Shown {
 }
 
 pub fn assemble(source: Str) -> List<Instruction> {
+  // `lines` doesn't end a line at a lone CR, so a comment would run on over the code after one.
+  text = source.replace("\r\n", "\n").replace("\r", "\n")
+
   // A jump can name a label that comes later, so the labels are collected first.
   var labels = Map<Text, Int>(), statements = List<(Int, Str)>()
-  for index, line in source.lines() {
+  for index, line in text.lines() {
     line_number = index + 1
     (label, statement) = split_line(line)
     if label is some(name) {
