@@ -16,3 +16,8 @@ test "device writes come first, then endings, then loops without a write, and th
   expect wishlist(code, blocks.split(code))
     == Wishlist { addresses: [3, 8, 4, 9, 2, 0, 7], required: 2 }
 }
+
+test "a loop of several blocks is checked first at its backward jump" {
+  code = assemble("jz 2\nshr r0\njc 4\njmp 0\nhalt")
+  expect wishlist(code, blocks.split(code)) == Wishlist { addresses: [4, 3, 0, 1, 2], required: 0 }
+}

@@ -43,6 +43,22 @@ test "only arithmetic changes the flags" (zero: Bool, carry: Bool) {
   expect machine.state.registers[..5] == [0, 6, 5, 5, 9]
 }
 
+test "each word of memory keeps what was stored in it" {
+  code = assemble("store r0, r1\nload r0, r1")
+  var state = State {}
+  for address in 0..memory_words {
+    state.registers[0] = u16(address + 7)
+    state.registers[1] = u16(address)
+    expect state.execute(code[0], []) == :quiet
+  }
+
+  for address in 0..memory_words {
+    state.registers[1] = u16(address)
+    expect state.execute(code[1], []) == :quiet
+    expect state.registers[0] == address + 7
+  }
+}
+
 test "each branch follows its flag" (zero: Bool, carry: Bool) {
   for (name, is_taken) in [("jz", zero), ("jnz", not zero), ("jc", carry), ("jnc", not carry)] {
     var machine = Machine { state: State { zero, carry } }
