@@ -1,6 +1,10 @@
 # Notes
 
 ## Open questions
+- **Should a jump that takes a block's own route too early be listed?** It isn't, and the report's
+  last line only warns of the kind. It can skip a device write, such as the one that turns a heater
+  off, and no budget catches it. Listing these would add about a line for each block. Catching them
+  would take another update after each write, which is 4 more bytes for each.
 - **What is the real processor?** SPEC.md calls it invented and doesn't describe it, so this project
   defines one, with its image format, in README.md.
 - **Does the budget cover everything that's added?** It's taken to cover the checks alone. Updates
@@ -18,7 +22,8 @@
 4. Added instructions never disturb the program's registers or flags, so the hardened program does
    what the original did.
 5. The checks never cost more than the budget.
-6. No wrong jump between blocks that could go unnoticed is missing from the list.
+6. No wrong jump between blocks that could go unnoticed is missing from the list, unless it only
+   takes one of its block's own routes at the wrong time. One that skips a `call` or `ret` is listed.
 
 ## Other rules
 - `harden` refuses an empty image, a jump to outside the image, and a last instruction that could run
@@ -30,5 +35,7 @@
 - Unreachable blocks are kept, and are hardened and checked like the rest.
 - The same image and budget always give the same output.
 - An output file can't be the command's input.
+- The report goes to standard output after the image is saved. So `-o /dev/stdout` runs the two
+  together, and if the report can't be printed, the exit code is 2 but the new image stays.
 - In the simulator, each `read` takes the next `--reading`, whichever device it names. Running out of
   readings or steps ends the run, and isn't a fault.

@@ -114,6 +114,7 @@ it. A run here starts at a reset, and can have any readings and any length.
 **Only tested:**
 - That the pass's code passes the audit, on generated programs and on all small ones (up to four
   instructions, with one operation of each kind). If it ever didn't, nothing would be written.
+- That a program isn't refused without a reason. The proofs of a run only cover builds that succeed.
 - That the printed list is complete, and in particular that it has the wrong jumps that leave the
   signature right. On those same programs, src/report.tests reads the report's text, tries a jump from
   each instruction to every address, and follows both ways out of each branch. It expects each to be
