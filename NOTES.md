@@ -5,14 +5,6 @@
   last line only warns of the kind. It can skip a device write, such as the one that turns a heater
   off, and no budget catches it. Listing these would add about a line for each block. Catching them
   would take another update after each write, which is 4 more bytes for each.
-- **What is the real processor?** SPEC.md calls it invented and doesn't describe it, so this project
-  defines one, with its image format, in README.md.
-- **Does the budget cover everything that's added?** It's taken to cover the checks alone. Updates
-  and adjustments can't be left out, so they only have to fit in code memory.
-- **When is a wrong jump noticed in time?** It's taken to be unnoticed if the program can write to a
-  device, halt, return or loop forever before a check trips.
-- **Is a wrong start a wrong jump?** It's taken not to be, since the reset isn't a block. The "any
-  block" lines cover it anyway, except where it lands on a `call` or `jmp` to address 0.
 
 ## Rules that must always hold
 1. A legal path never trips a check.
@@ -26,6 +18,11 @@
    takes one of its block's own routes at the wrong time. One that skips a `call` or `ret` is listed.
 
 ## Other rules
+- The processor in README.md is the real one.
+- The budget covers the checks alone. Updates and adjustments only have to fit in code memory.
+- A wrong jump is unnoticed if the program can write to a device, halt, return or loop forever before
+  a check trips.
+- A wrong start at reset isn't a wrong jump.
 - `harden` refuses an empty image, a jump to outside the image, and a last instruction that could run
   off its end, even in code that's never reached.
 - It refuses an image that has a `check` already, and a program that names all sixteen registers.
