@@ -259,3 +259,23 @@ test "a jump out of a routine that skips the return is listed" {
   expect hardened.code[16].op == :ret and hardened.code[8].op == :call
   expect read_report(report(hardened)).pairs.has((4, 9))
 }
+
+test "a jump on to the next block that skips a write is listed" {
+  source = "set r0, 1\nwrite r0, 2\nset r0, 0\nwrite r0, 2\njmp end\nend: halt"
+  hardened = harden(assemble(source), 1000)
+  expect outcome(hardened, none) == ([1, 0], :halted)
+
+  // From the write that turns the heater on to the top of `end`, so it's never turned off.
+  expect outcome(hardened, Stray { from: 3, to: 8 }) == ([1], :halted)
+  expect read_report(report(hardened)).pairs.has((0, 8))
+}
+
+test "a jump that takes the other way of a branch is listed" {
+  source = "read r1, 5\ncmpi r1, 165\njnz no\nset r0, 1\nwrite r0, 6\nhalt\nno: halt"
+  hardened = harden(assemble(source), 1000)
+  expect outcome(hardened, none) == ([], :halted)
+
+  // From the read to just past the branch, which fires a burn wire that nobody commanded.
+  expect outcome(hardened, Stray { from: 1, to: 5 }) == ([1], :halted)
+  expect read_report(report(hardened)).pairs.has((0, 5))
+}
