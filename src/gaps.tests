@@ -2,6 +2,7 @@ import ./assembler { assemble }
 import ./blocks
 import ./checks
 import ./harden { harden }
+import ./harmless { changes_nothing }
 import ./machine { Machine }
 import ./samples
 
@@ -53,23 +54,11 @@ fn is_noticed(take machine: Machine, hardened: Hardened, readings: [u16]) -> Boo
   false
 }
 
-// Whether landing at `to` is just one of the block's own routes, taken at the wrong time. It isn't
-// if that skips a call or a return, since the stack would be wrong.
-fn is_own_route(all_blocks: [blocks.Block], hardened: Hardened, from: Size, to: Size) -> Bool {
-  block = all_blocks[hardened.notes[from].block]
-  has_exited = hardened.code[from].op is :call | :ret or hardened.notes[from].origin == block.end
-  if block.exit is :calls | :returns and not has_exited { return false }
-
-  top = if hardened.code[to].op == :jmp { Int(hardened.code[to].value) } else { to }
-  note = hardened.notes[top]
-  note.role == :update and (block.target == note.block or block.next == note.block)
-}
-
 test "every wrong jump that a simulation misses is on the list" (seed: Int, spare_checks: u8) {
   set_time_limit(120s)
   code = samples.program(seed)
-  all_blocks = blocks.split(code)
-  hardened = harden(code, 4 * (checks.wishlist(code, all_blocks).required + spare_checks % 16))
+  required = checks.wishlist(code, blocks.split(code)).required
+  hardened = harden(code, 4 * (required + spare_checks % 16))
   exposed = escapes(hardened)
   alike = lookalikes(hardened)
   readings = List.filled_by(1000, at => samples.readings[at % samples.readings.size])
@@ -77,15 +66,15 @@ test "every wrong jump that a simulation misses is on the list" (seed: Int, spar
   // After each step of a legal run, this tries a jump to each address.
   var machine = Machine {}
   for _ in 0..60 {
-    address = machine.address
-    from = hardened.notes[address].block
+    from = hardened.notes[machine.address].block
     if machine.step(hardened.code, readings) is :stopped(_) { return }
     for to, note in hardened.notes {
       is_listed =
         exposed[to] is not none or alike.any(group => group.from.has(from) and group.to.has(to))
-      if is_listed or note.block == from or is_own_route(all_blocks, hardened, address, to) {
-        continue
-      }
+      if is_listed or note.block == from { continue }
+
+      fits = machine.state.registers[hardened.register] == note.expected
+      if fits and changes_nothing(hardened, machine.address, to) { continue }
 
       expect is_noticed(Machine { ..machine, address: to }, hardened, readings)
     }

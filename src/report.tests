@@ -4,6 +4,7 @@ import ./assembler { assemble }
 import ./blocks
 import ./checks
 import ./harden { harden }
+import ./harmless { changes_nothing }
 import ./isa { Instruction }
 import ./machine { Stray }
 import ./samples
@@ -14,6 +15,8 @@ data Printed {
   blocks: List<PrintedBlock> = [],
   from_any_block: Map<Int, Text> = Map(),  // what can follow a jump to each address
   pairs: Set<(Int, Int)> = Set(),          // a block, and an address that it can jump to
+  routine_pairs: Set<(Int, Int)> = Set(),  // those of the pairs that a routine's line gives
+  mistimed_lines: List<Text> = [],
 }
 
 fn number_in(text: Str) -> Int {
@@ -56,12 +59,18 @@ fn read_report(text: Str) -> Printed {
     if line.starts_with("  ") and line != "  none" { printed.read_entry(line.trim()) }
   }
 
+  expect list.contains("  none\n")
+    == (printed.from_any_block.is_empty() and printed.pairs.is_empty())
   printed
 }
 
 fn Printed.read_entry(edit self, line: Str) {
   (from, rest) = around(line, " -> ")
   (to, reason) = around(rest, ": ")
+  is_mistimed = reason.contains("wrong time")
+  expect is_mistimed or @mistimed_lines.is_empty()  // Those lines come last.
+  if is_mistimed { @mistimed_lines.push(line) }
+
   if from == "any block" {
     for address in @read_place(to) { @from_any_block[address] = reason }
     return
@@ -69,7 +78,10 @@ fn Printed.read_entry(edit self, line: Str) {
 
   for place in to.split(',') {
     for address in @read_place(place) {
-      for block in from.split(',') { @pairs.add((number_in(block), address)) }
+      for block in from.split(',') {
+        @pairs.add((number_in(block), address))
+        if not is_mistimed { @routine_pairs.add((number_in(block), address)) }
+      }
     }
   }
 }
@@ -115,36 +127,44 @@ fn value_after(hardened: Hardened, address: Int, value: u16) -> u16 {
   if is_change { value ^ instruction.value } else { value }
 }
 
-// Returns the hardened addresses where a block's own routes lead, as README.md describes them.
-fn own_routes(
-  original: [Instruction],
-  code: [Instruction],
-  printed: Printed,
-  block: Int,
-) -> List<Int> {
-  last = printed.blocks[block].was_at.last() else panic("a block isn't empty")
-  exit = original[last]
-  var places = List<Int>()
-  for other in printed.blocks {
-    start = other.was_at[0]
-    is_target = exit.op.flow.has_target and start == exit.value
-    if is_target or (exit.op.flow.reaches_next and start == last + 1) {
-      places.push(other.is_at[0])
-    }
-  }
-
-  tops = copy places
-  for address, instruction in code {
-    if instruction.op == :jmp and tops.has(instruction.value) { places.push(address) }
-  }
-
-  places
+// What the register holds on a legal path once this instruction has run.
+fn value_left(hardened: Hardened, from: Int) -> u16 {
+  value_after(hardened, from, hardened.notes[from].expected)
 }
 
-// A route is the stack as well as the address. So a jump can't stand in for one while its block has
-// yet to push or pop.
-fn has_stack_work_left(code: [Instruction], block: PrintedBlock, from: Int) -> Bool {
-  block.is_at.any(address => address > from and code[address].op is :call | :ret)
+// Whether a jump that follows `from` could change what the program does, with a branch going either
+// way and any address on the stack.
+fn can_change_the_run(hardened: Hardened, from: Int, to: Int) -> Bool {
+  Instruction { op, value, .. } = hardened.code[from]
+  op == :ret
+    or (op.flow.has_target and not changes_nothing(hardened, value, to))
+    or (op.flow is :continues | :branches and not changes_nothing(hardened, from + 1, to))
+}
+
+// Whether there's a wrong jump from this block to another that finds the signature right.
+fn fits_wrongly(hardened: Hardened, block: PrintedBlock, to: Int) -> Bool {
+  not block.is_at.has(to) and block.is_at.any(from => {
+    value_left(hardened, from) == hardened.notes[to].expected
+      and can_change_the_run(hardened, from, to)
+  })
+}
+
+fn expect_right_mistimed_lines(hardened: Hardened, printed: Printed) {
+  var lines = List<Text>()
+  for index, block in printed.blocks {
+    var places = List<Text>()
+    for to, note in hardened.notes {
+      if note.expected != block.signature or printed.routine_pairs.has((index, to)) { continue }
+      if fits_wrongly(hardened, block, to) { places.push("b{note.block} at {to}") }
+    }
+
+    if places.is_empty() { continue }
+    ending = if block.writes > 0 { ", which can skip a device write" } else { "" }
+    reason = "the signature fits this route even at the wrong time{ending}"
+    lines.push("b{index} -> {places.join(", ")}: {reason}")
+  }
+
+  expect printed.mistimed_lines == lines
 }
 
 fn expect_right_table(original: [Instruction], hardened: Hardened, printed: Printed) {
@@ -173,28 +193,22 @@ fn expect_right_report(original: [Instruction], hardened: Hardened) {
   }
 
   for index, block in printed.blocks {
-    routes = own_routes(original, hardened.code, printed, index)
-
-    // What the block can leave in the register, and whether its routes are open to a jump by then.
-    departures = Set.of(block.is_at.map(from => {
-      value = value_after(hardened, from, hardened.notes[from].expected)
-      (value, not has_stack_work_left(hardened.code, block, from))
-    }))
-
+    values = Set.of(block.is_at.map(from => value_left(hardened, from)))
     for to, note in hardened.notes {
       if printed.pairs.has((index, to)) {
-        expect departures.any(((value, _)) => value == note.expected)
+        expect values.has(note.expected)
         continue
       }
 
       if printed.from_any_block.has(to) { continue }
-      for (value, may_leave) in departures {
-        is_blind_spot =
-          value == note.expected and (block.is_at.has(to) or (may_leave and routes.has(to)))
-        if not is_blind_spot { expect worst_after(hardened, to, value) is none }
+      expect not fits_wrongly(hardened, block, to)
+      for value in values {
+        if value != note.expected { expect worst_after(hardened, to, value) is none }
       }
     }
   }
+
+  expect_right_mistimed_lines(hardened, printed)
 }
 
 test "the printed list has every wrong jump that any route could miss" (
