@@ -1,10 +1,7 @@
 # Notes
 
 ## Open questions
-- **Should a jump that takes a block's own route too early be listed?** It isn't, and the report's
-  last line only warns of the kind. It can skip a device write, such as the one that turns a heater
-  off, and no budget catches it. Listing these would add about a line for each block. Catching them
-  would take another update after each write, which is 4 more bytes for each.
+None.
 
 ## Rules that must always hold
 1. A legal path never trips a check.
@@ -14,8 +11,7 @@
 4. Added instructions never disturb the program's registers or flags, so the hardened program does
    what the original did.
 5. The checks never cost more than the budget.
-6. No wrong jump between blocks that could go unnoticed is missing from the list, unless it only
-   takes one of its block's own routes at the wrong time. One that skips a `call` or `ret` is listed.
+6. No wrong jump between blocks that could go unnoticed is missing from the list.
 
 ## Other rules
 - The processor in README.md is the real one.
@@ -23,13 +19,17 @@
 - A wrong jump is unnoticed if the program can write to a device, halt, return or loop forever before
   a check trips.
 - A wrong start at reset isn't a wrong jump.
+- A block's "wrong time" line names its addresses in ascending order. These lines come after the
+  routines' lines, in block order. The list says `none` only if it has no line of any kind.
+- A jump from one `ret` of a routine to another isn't a route, and gets no such line. Every `ret` is
+  on an "any block" line.
 - `harden` refuses an empty image, a jump to outside the image, and a last instruction that could run
   off its end, even in code that's never reached.
 - It refuses an image that has a `check` already, and a program that names all sixteen registers.
 - Without `--budget`, it adds every check that fits in code memory.
 - A routine is all the blocks that are joined without a call or a return, so subroutines that jump
   into each other count as one.
-- Unreachable blocks are kept, and are hardened and checked like the rest.
+- Unreachable blocks are kept, and are hardened, checked and listed like the rest.
 - The same image and budget always give the same output.
 - An output file can't be the command's input.
 - The report goes to standard output after the image is saved. So `-o /dev/stdout` runs the two

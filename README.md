@@ -50,10 +50,19 @@ From any block on the left, the signature is right at every place on the right. 
 a `call` or `ret` leads to is listed, since a jump that skips one leaves the stack wrong. No budget
 helps with these.
 
-Signatures also can't see a jump within a block, or a block's own route taken at the wrong time. That
-may be a branch that goes the wrong way, or a jump on to the next block that skips the rest of this
-one, device writes included. Landing on a `jmp` to where a route leads counts as taking it. These
-aren't listed.
+    b1 -> b2 at 8: the signature fits this route even at the wrong time
+
+The block on the left leads to each place on the right, and its signature is right there all the
+while that it runs. So a jump there can skip the rest of the block, or take the other way of its
+branch. If the block has a device write, the line adds "which can skip a device write". No budget
+helps with these either. The line leaves out what a routine's line gives for the same block.
+
+A jump that skips only added instructions or a `jmp`, and goes on just as the legal route would,
+changes nothing and isn't a wrong jump. So a block that's a lone `jmp` gets no such line, and nor does
+a route into a merge, which is adjusted last.
+
+Signatures also can't see a jump within a block, even one that skips a write or takes a branch's
+other way. These aren't listed.
 
 The list supposes one wrong jump, which follows an instruction, and no other damage. It also supposes
 that the processor faults on a jump to outside the image, as the simulator does.
@@ -118,6 +127,7 @@ it. A run here starts at a reset, and can have any readings and any length.
 - That the printed list is complete, and in particular that it has the wrong jumps that leave the
   signature right. On those same programs, src/report.tests reads the report's text, tries a jump from
   each instruction to every address, and follows both ways out of each branch. It expects each to be
-  caught unless it's listed, or is of a kind that's said above not to be.
+  caught unless it's listed, stays within its block or changes nothing. It also expects exactly the
+  "wrong time" lines that those jumps call for.
 - That the simulator does what the table of instructions says, and that a save is all or nothing.
 - The order in which checks are bought, the assembler, and the rest of the report.

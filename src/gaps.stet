@@ -2,7 +2,7 @@
 // leave the signature wrong but do something before any check sees it, and those that leave it
 // right.
 import graph { Graph }
-import ./isa { Instruction }
+import ./isa { Instruction, Op }
 import ./weave { Hardened }
 
 // What can happen before a check, with the worst first. A return counts because a wrong jump can
@@ -98,18 +98,23 @@ proof fn more_steps_will_do(code: [Instruction], address: Int, steps: Int) {
   }
 }
 
-pub table Likeness | description: Str {
-  same_callee      | "the signature fits each way into this routine"
-  same_return      | "the signature fits each place that this routine returns to"
+pub table Likeness     | description: Str {
+  same_callee          | "the signature fits each way into this routine"
+  same_return          | "the signature fits each place that this routine returns to"
+  own_route            | "the signature fits this route even at the wrong time"
+  own_route_past_write | "the signature fits this route even at the wrong time, which can skip a device write"
 }
 
 // The signature that any of these blocks leaves is right at each of these addresses.
 pub data Lookalike { likeness: Likeness, from: List<Size>, to: List<Size> }
 
-// The value that a block leaves is right at the top of the block that it leads to, and at jumps
-// straight there, which are both its own route. But a call or a return changes the stack too, so a
-// jump can't stand in for one, and every place where their values are right is a wrong one to land.
 pub fn lookalikes(hardened: Hardened) -> List<Lookalike> {
+  routine_lookalikes(hardened) + mistimed_routes(hardened)
+}
+
+// A call or a return changes the stack, so a jump can't stand in for one, and every place where
+// their values are right is a wrong one to land.
+fn routine_lookalikes(hardened: Hardened) -> List<Lookalike> {
   var sources = Map<u16, Set<Size>>()
   var entrances = Map<u16, List<Size>>()
   var returns = Map<u16, List<Size>>()
@@ -140,6 +145,31 @@ pub fn lookalikes(hardened: Hardened) -> List<Lookalike> {
     }
 
     if returns.get(value) is some(to) { found.push(Lookalike { likeness: :same_return, from, to }) }
+  }
+
+  found
+}
+
+// A route with no adjustment brings the block's own signature, so that's right at its far end from
+// the moment that the block's update has run. A route into a merge is adjusted last, and by then
+// there's nothing left to skip but a `jmp`, or a `call`, which its routine's line covers.
+fn mistimed_routes(hardened: Hardened) -> List<Lookalike> {
+  var tops = Map<u16, List<Size>>()
+  var own_ops = List.filled(hardened.signatures.size, List<Op>())
+  for address, note in hardened.notes {
+    if note.role == :update { tops.get_or_insert(note.expected, []).push(address) }
+    if note.role == :original { own_ops[note.block].push(hardened.code[address].op) }
+  }
+
+  var found = List<Lookalike>()
+  for block, ops in own_ops {
+    // Skipping a lone `jmp` changes nothing, and a routine's line gives the route of a `call`.
+    if ops == [Op.jmp] or ops.has(:call) { continue }
+
+    places = tops.get(hardened.signatures[block]) else continue
+    to = places.filter(address => hardened.notes[address].block != block)
+    likeness: Likeness = if ops.has(:write) { :own_route_past_write } else { :own_route }
+    if not to.is_empty() { found.push(Lookalike { likeness, from: [block], to }) }
   }
 
   found

@@ -27,8 +27,12 @@ test "a check closes the gaps before it" {
     == "xori:caught call:caught xori:caught check:caught halt:halts xori:caught check:caught xori:returns ret:returns"
 }
 
-test "only calls and returns have lookalikes" {
-  expect lookalikes(harden(assemble("jz 3\njc 3\njmp 0\nhalt"), 0)).is_empty()
+test "calls, returns and routes with no adjustment have lookalikes" {
+  expect lookalikes(harden(assemble("jz 3\njc 3\njmp 0\nhalt"), 0)) == [
+    Lookalike { likeness: :own_route, from: [0], to: [2] },
+    Lookalike { likeness: :own_route, from: [1], to: [4] },
+  ]
+
   expect lookalikes(harden(assemble("call 0\nhalt"), 0)).is_empty()
   expect lookalikes(harden(assemble("call f\nhalt\nf: ret"), 0)) == [
     Lookalike { likeness: :same_callee, from: [0], to: [4] },

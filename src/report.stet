@@ -99,5 +99,4 @@ fn gap_list(hardened: Hardened) -> Text {
   "Wrong jumps between blocks that could go unnoticed:\n{lines}{blind_spots}\n"
 }
 
-const blind_spots =
-  "Signatures also miss a jump within a block, and a legal route taken at the wrong time."
+const blind_spots = "Signatures also miss a jump within a block, even one that skips a write or takes a branch's other way."

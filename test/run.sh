@@ -28,7 +28,11 @@ awk 'BEGIN {
 harden_and_compare callers
 test "$(wc -l < after)" -eq 12001
 test "$(wc -c < callers.hard)" -eq 262144
-test "$(wc -c < callers.report)" -lt 2000000
+test "$(grep -v 'wrong time' callers.report | wc -c)" -lt 2000000
+
+# Each branch but the last has one way that doesn't lead to a merge, and gets a line for it.
+test "$(grep -c 'wrong time' callers.report)" -eq 5999
+test "$(grep -c '^  b[0-9]* -> b[0-9]* at [0-9]*: .*can skip a device write$' callers.report)" -eq 5999
 
 "$PROGRAM" list callers.hard > listed.s
 "$PROGRAM" assemble listed.s -o listed.img
