@@ -115,3 +115,123 @@ test "the report says so when nothing can go unnoticed" with scenarios {
     expect run_command("harden idle -o hard").stdout.contains("unnoticed:\n  none\n")
   })
 }
+
+fn expect_report(source: Str, options: Str, expected: Str) {
+  write_file("source", source)
+  expect run_command("assemble source -o image") == CommandResult {}
+  expect run_command("harden image -o hard {options}") == CommandResult { stdout: expected }
+}
+
+test "the report warns of a route that can skip a write" with scenarios {
+  source = """
+    set r0, 1
+    write r0, 2
+    set r0, 0
+    write r0, 2
+    jmp end
+    end: halt
+    """
+  expected = """
+    2 blocks, with the signature in r15.
+    The image grew from 24 to 44 bytes.
+    Updates take 8, adjustments 0 and checks 12.
+
+    block  signature  was at  is at  writes  checks
+    b0         40503  0-4     0-7         2       2
+    b1         15470  5       8-10        0       1
+
+    Wrong jumps between blocks that could go unnoticed:
+      any block -> b0 at 3, 6: can write to a device before a check
+      any block -> b1 at 10: can halt before a check
+      b0 -> b1 at 8: the signature fits this route even at the wrong time, which can skip a device write
+    Signatures also miss a jump within a block, even one that skips a write or takes a branch's other way.
+
+    """
+  with_tool(() => {
+    expect_report(source, "", expected)
+    expect run_command("run hard --stray 3 8")
+      == CommandResult { stdout: "device 2 <- 1\nhalted at address 10\n" }
+  })
+}
+
+test "the report names both ways out of a branch" with scenarios {
+  source = """
+    read r1, 5
+    cmpi r1, 165
+    jnz no
+    set r0, 1
+    write r0, 6
+    halt
+    no: halt
+    """
+  expected = """
+    3 blocks, with the signature in r15.
+    The image grew from 28 to 56 bytes.
+    Updates take 12, adjustments 0 and checks 16.
+
+    block  signature  was at  is at  writes  checks
+    b0         40503  0-2     0-4         0       1
+    b1         15470  3-5     5-10        1       2
+    b2         55973  6       11-13       0       1
+
+    Wrong jumps between blocks that could go unnoticed:
+      any block -> b1 at 8: can write to a device before a check
+      any block -> b1 at 10: can halt before a check
+      any block -> b2 at 13: can halt before a check
+      b0 -> b1 at 5, b2 at 11: the signature fits this route even at the wrong time
+    Signatures also miss a jump within a block, even one that skips a write or takes a branch's other way.
+
+    """
+  with_tool(() => {
+    expect_report(source, "", expected)
+    expect run_command("run hard -r 0 --stray 1 5")
+      == CommandResult { stdout: "device 6 <- 1\nhalted at address 10\n" }
+  })
+}
+
+test "a lone jmp, a route into a merge and a call get no line for the wrong time" with scenarios {
+  source = """
+    jmp boot
+    boot: set r0, 3
+    again: write r0, 7
+    addi r0, 65535
+    jnz again
+    call send
+    halt
+    send: read r1, 3
+    cmpi r1, 0
+    jnz send
+    write r0, 3
+    ret
+    """
+  expected = """
+    7 blocks, with the signature in r15.
+    The image grew from 48 to 112 bytes.
+    Updates take 28, adjustments 28 and checks 8.
+
+    block  signature  was at  is at         writes  checks
+    b0         40503  0       0-1                0       0
+    b1         15470  1       2-4                0       0
+    b2         55973  2-4     5-9, 24-25         1       1
+    b3         30940  5       10-12              0       0
+    b4          5907  6       13-14              0       0
+    b5         46410  7-9     15-18, 26-27       0       0
+    b6         21377  10-11   19-23              1       1
+
+    Wrong jumps between blocks that could go unnoticed:
+      any block -> b2 at 7: can write to a device before a check
+      any block -> b2 at 8-9: can loop forever before a check
+      any block -> b3 at 10-12: can loop forever before a check
+      any block -> b4 at 13-14: can halt before a check
+      any block -> b5 at 15-18, 26-27: can loop forever before a check
+      any block -> b6 at 21: can write to a device before a check
+      any block -> b6 at 22-23: can return before a check
+      b3, b5 -> b3 at 12, b5 at 15, b5 at 27: the signature fits each way into this routine
+      b6 -> b4 at 13: the signature fits each place that this routine returns to
+      b2 -> b3 at 10: the signature fits this route even at the wrong time, which can skip a device write
+      b5 -> b6 at 19: the signature fits this route even at the wrong time
+    Signatures also miss a jump within a block, even one that skips a write or takes a branch's other way.
+
+    """
+  with_tool(() => { expect_report(source, "--budget 8", expected) })
+}
