@@ -51,6 +51,7 @@ fn is_noticed(take machine: Machine, hardened: Hardened, readings: [u16]) -> Boo
     match machine.step(hardened.code, readings) {
       :quiet => {}
       :wrote(_) => return false
+      :handled(_) => return true
       :stopped(stop) => return stop.is_fault
     }
   }

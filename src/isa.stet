@@ -24,7 +24,8 @@ pub table Operands    | has_a: Bool | has_b: Bool | has_value: Bool {
   address             | false       | false       | true
 }
 
-// Where an instruction can lead. One that calls comes back to the next instruction.
+// Where an instruction can lead. One that calls comes back to the next instruction. An `onfault`
+// names an address too, but has no target, since only a later fault leads there.
 pub table Flow | has_target: Bool | reaches_next: Bool {
   continues    | false            | true
   branches     | true             | true
@@ -60,6 +61,7 @@ pub table Op | opcode: u8 | operands: Operands   | flow: Flow {
   call       | 0x25       | :address             | :calls
   ret        | 0x26       | :nothing             | :returns
   halt       | 0x27       | :nothing             | :halts
+  onfault    | 0x28       | :address             | :continues
 }
 
 pub data Instruction { op: Op, a: Register = 0, b: Register = 0, value: u16 = 0 }

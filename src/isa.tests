@@ -2,6 +2,7 @@ test "the format, worked by hand" {
   code = [Instruction { op: :sub, a: 1, b: 15 }, Instruction { op: :jz, value: 0x1234 }]
   expect encode(code) == [0x12, 0x1f, 0, 0, 0x21, 0, 0x34, 0x12]
   expect decode(encode(code)) == code
+  expect encode([Instruction { op: :onfault, value: 0x1234 }]) == [0x28, 0, 0x34, 0x12]
 }
 
 test "every instruction reads back, unless it sets a field that it doesn't use" (

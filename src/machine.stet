@@ -18,7 +18,7 @@ pub table Stop    | message: Str                  | is_fault: Bool {
 pub data Write { device: u16, value: u16 }
 
 // What one instruction shows to the outside world.
-pub type Event = quiet | wrote(Write) | stopped(Stop)
+pub type Event = quiet | wrote(Write) | handled(Stop) | stopped(Stop)
 
 // All that a program computes with. Code addresses are never in here, so code can be moved.
 pub data State {
@@ -30,13 +30,41 @@ pub data State {
 }
 
 // The defaults are the processor as it is after a reset.
-pub data Machine { address: Size = 0, stack: List<Size> = [], state: State = State {} }
+pub data Machine {
+  address: Size = 0,
+  stack: List<Size> = [],
+  handler: u16? = none,  // where a fault leads, if one is armed
+  state: State = State {},
+}
 
-// Runs one instruction. If that stops the machine, its address stays where it was.
+// Runs one instruction, and goes to the handler if it faults. If it stops the machine instead, the
+// address stays where it was.
 pub fn Machine.step(edit self, code: [Instruction], readings: [u16]) -> Event {
+  event = @attempt(code, readings)
+  if event is :stopped(stop) and stop.is_fault and @handler is some(handler) {
+    @restart_at(handler)
+    return :handled(stop)
+  }
+
+  event
+}
+
+// This is a reset, except for where it starts and that it keeps data memory.
+fn Machine.restart_at(edit self, address: Size) {
+  @address = address
+  @stack.clear()
+  @handler = none
+  @state.registers = [0; isa.register_count]
+  @state.zero = false
+  @state.carry = false
+}
+
+// Runs one instruction, as if every fault stopped the machine.
+fn Machine.attempt(edit self, code: [Instruction], readings: [u16]) -> Event {
   instruction = code.get(@address) else return :stopped(:outside_image)
   match instruction.op.flow {
     :continues => {
+      if instruction.op == :onfault { @handler = instruction.value }
       event = @state.execute(instruction, readings)
       if event is not :stopped(_) { @address += 1 }
       return event
@@ -92,7 +120,7 @@ fn State.execute(edit self, instruction: Instruction, readings: [u16]) -> Event 
     :andr => @registers[a] = @set_flags(left & right, false)
     :orr => @registers[a] = @set_flags(left | right, false)
     :shr => @registers[a] = @set_flags(left >> 1, (left & 1) == 1)
-    :jmp | :jz | :jnz | :jc | :jnc | :call | :ret | :halt => {}
+    :jmp | :jz | :jnz | :jc | :jnc | :call | :ret | :halt | :onfault => {}
   }
 
   :quiet
@@ -104,8 +132,11 @@ fn State.set_flags(edit self, answer: u16, carry: Bool) -> u16 {
   answer
 }
 
-// A wrong jump: the first time that the instruction at `from` has run, the next is the one at `to`.
+// A wrong jump: the first time that the instruction at `from` has run without a fault, the next is
+// the one at `to`.
 pub data Stray { from: u16, to: u16 }
+
+pub data HandledFault { fault: Stop, address: Size, handler: Size }
 
 pub data Ending { stop: Stop, address: Size, has_strayed: Bool }
 
@@ -116,6 +147,7 @@ pub fn run<E>(
   max_steps: Size,
   stray: Stray?,
   on_write: fn(Write) fails E,
+  on_handled: fn(HandledFault) fails E,
 ) -> Ending {
   var machine = Machine {}, has_strayed = false
   for _ in 0..max_steps {
@@ -123,6 +155,10 @@ pub fn run<E>(
     match machine.step(code, readings) {
       :quiet => {}
       :wrote(write) => on_write(write)
+      :handled(fault) => {
+        on_handled(HandledFault { fault, address, handler: machine.address })
+        continue
+      }
       :stopped(stop) => return Ending { stop, address, has_strayed }
     }
 

@@ -3,7 +3,7 @@ import ./assembler { assemble }
 // Returns the values that a program writes, and how it stops.
 fn outcome(source: Str, readings: [u16] = [], stray: Stray? = none) -> (List<u16>, Stop) {
   var values = List<u16>()
-  ending = run(assemble(source), readings, 1000, stray, write => values.push(write.value))
+  ending = run(assemble(source), readings, 1000, stray, write => values.push(write.value), _ => {})
   (values, ending.stop)
 }
 
@@ -83,4 +83,48 @@ test "calls nest, and each way to stop" {
 test "a stray jump happens once" {
   source = "addi r0, 1\nwrite r0, 0\nhalt"
   expect outcome(source, [], Stray { from: 1, to: 0 }) == ([1, 2], :halted)
+}
+
+test "onfault arms a handler in place of the last, and changes nothing else" (state: State) {
+  var machine = Machine { stack: [4], handler: 3, state }
+  expect machine.step(assemble("onfault 7"), []) == :quiet
+  expect machine == Machine { address: 1, stack: [4], handler: 7, state }
+}
+
+test "each fault goes to the handler, and only data memory is kept" (drawn: State) {
+  var state = copy drawn
+  state.registers[1] = 1024
+  cases: List<(Text, Size, Stop)> = [
+    ("check r1, 0", 2, :check_tripped),
+    ("", 2, :outside_image),
+    ("load r0, r1", 2, :outside_memory),
+    ("store r0, r1", 2, :outside_memory),
+    ("call 0", 64, :stack_full),
+    ("ret", 0, :stack_empty),
+  ]
+  for (line, depth, fault) in cases {
+    var machine = Machine { stack: List.filled(depth, 5), handler: 7, state }
+    expect machine.step(assemble(line), []) == :handled(fault)
+    kept = State { memory: state.memory, readings_used: state.readings_used }
+    expect machine == Machine { address: 7, stack: [], handler: none, state: kept }
+  }
+}
+
+test "a stop that isn't a fault doesn't go to the handler" {
+  expect outcome("onfault 2\nhalt\nwrite r0, 0") == ([], :halted)
+  expect outcome("onfault 2\nread r0, 0\nwrite r0, 0") == ([], :out_of_readings)
+}
+
+test "a second fault stops the machine, unless onfault has run again" {
+  expect outcome("onfault 1\nread r0, 0\nwrite r0, 0\nret", [4, 5, 6]) == ([4, 5], :stack_empty)
+  expect outcome("onfault 0\nread r0, 0\nwrite r0, 0\nret", [4, 5, 6])
+    == ([4, 5, 6], :out_of_readings)
+  expect outcome("onfault 9\nret").1 == :outside_image
+}
+
+test "a stray jump waits until its instruction runs without a fault" {
+  source = "onfault 2\nset r1, 1024\nload r0, r1\nhalt\nwrite r1, 0\nhalt"
+  expect outcome(source) == ([], :halted)
+  expect outcome(source, [], Stray { from: 2, to: 4 }) == ([0], :halted)
+  expect outcome("onfault 2\nret\nhalt\nwrite r0, 0", [], Stray { from: 1, to: 3 }) == ([], :halted)
 }

@@ -6,7 +6,7 @@ import ./assembler
 import ./blocks
 import ./harden
 import ./isa { Instruction }
-import ./machine { Stray }
+import ./machine { HandledFault, Stray }
 import ./report
 
 // Hardens a program against jumps that go astray.
@@ -14,7 +14,7 @@ type Command =
   | harden(image: cli.File, Harden)       // add signatures and checks to an image
   | assemble(source: cli.File, Assemble)  // turn assembly into an image
   | list(image: cli.File)                 // print an image as assembly
-  | run(image: cli.File, Run)             // simulate an image, and print its device writes
+  | run(image: cli.File, Run)             // simulate an image, and print its writes and faults
 
 data Harden {
   out: cli.File,  // where to write the hardened image
@@ -82,9 +82,17 @@ fn simulate_image(image: Path, options: Run) -> u8 {
   stray = options.stray.map(((from, to)) => Stray { from, to })
   var exit_code: u8 = 0
   io.with_stdout(print => {
-    ending = machine.run(code, options.readings, options.steps, stray, write => {
-      print("device {write.device} <- {write.value}\n")
-    })
+    ending = machine.run(
+      code,
+      options.readings,
+      options.steps,
+      stray,
+      write => print("device {write.device} <- {write.value}\n"),
+      handled => {
+        HandledFault { fault, address, handler } = handled
+        print("{fault.message} at address {address}, handled at {handler}\n")
+      },
+    )
 
     if stray is not none and not ending.has_strayed { print("the stray jump never happened\n") }
     print("{ending.stop.message} at address {ending.address}\n")

@@ -235,3 +235,50 @@ test "a lone jmp, a route into a merge and a call get no line for the wrong time
     """
   with_tool(() => { expect_report(source, "--budget 8", expected) })
 }
+
+test "run prints a handled fault among the writes, and exits by how the run ends" with scenarios {
+  source = """
+    onfault again
+    set r0, 7
+    store r0, r1
+    call bad
+    halt
+    bad: set r1, 1024
+    load r0, r1
+    ret
+    again: write r0, 3
+    load r0, r1
+    write r0, 3
+    ret
+    """
+  listing = """
+    onfault 8         ; 0
+    set r0, 7         ; 1
+    store r0, r1      ; 2
+    call 5            ; 3
+    halt              ; 4
+    set r1, 1024      ; 5
+    load r0, r1       ; 6
+    ret               ; 7
+    write r0, 3       ; 8
+    load r0, r1       ; 9
+    write r0, 3       ; 10
+    ret               ; 11
+
+    """
+  handled = "reached outside data memory at address 6, handled at 8\n"
+  with_tool(() => {
+    write_file("twice.s", source)
+    expect run_command("assemble twice.s -o twice") == CommandResult {}
+    expect run_command("list twice") == CommandResult { stdout: listing }
+    expect run_command("run twice") == CommandResult {
+      exit_code: 3,
+      stdout: "{handled}device 3 <- 0\ndevice 3 <- 7\nreturned with no caller at address 11\n",
+    }
+
+    // The load is the sixth instruction, and its fault takes just that step.
+    expect run_command("run twice --steps 6 --stray 6 4") == CommandResult {
+      stdout: "{handled}the stray jump never happened\nran out of steps at address 8\n",
+    }
+  })
+}

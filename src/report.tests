@@ -234,7 +234,7 @@ test "the printed list is right for every small program, at every budget" {
 // Returns the values that a run writes, and how it stops.
 fn outcome(hardened: Hardened, stray: Stray?) -> (List<u16>, machine.Stop) {
   var values = List<u16>()
-  ending = machine.run(hardened.code, [5], 1000, stray, write => values.push(write.value))
+  ending = machine.run(hardened.code, [5], 1000, stray, write => values.push(write.value), _ => {})
   (values, ending.stop)
 }
 

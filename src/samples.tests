@@ -9,7 +9,7 @@ const common_ops: List<Op> = [:write, :read, :call, :call, :ret, :jz, :jnz, :add
 pub fn program(seed: Int, max_size: Int = 24) -> List<Instruction> {
   var rng = random.new(seed)
   size = 1 + rng.below(max_size)
-  ops = Op.all.filter(op => op != :check) + common_ops
+  ops = Op.all.filter(op => op is not :check | :onfault) + common_ops
   last_ops = ops.filter(op => not op.flow.reaches_next)
   registers = [0, 1, 14, rng.below(isa.register_count)]
   List.filled_by(size, address => {
