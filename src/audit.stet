@@ -46,8 +46,13 @@ fn has_sound_notes(original: [Instruction], hardened: Hardened) -> Bool {
 }
 
 fn starts_right(hardened: Hardened) -> Bool {
-  first = hardened.notes.first() else return false
-  hardened.notes.size == hardened.code.size and first.origin == 0 and first.expected == 0
+  hardened.notes.size == hardened.code.size and is_fresh_start(hardened, 0, 0)
+}
+
+// Whether a reset or a fault that leads to this address does what one that leads to `origin` would.
+// Both clear the signature, and empty the stack, so it doesn't matter what a `ret` would leave.
+pub fn is_fresh_start(hardened: Hardened, address: Int, origin: Int) -> Bool {
+  hardened.notes.get(address) is some(note) and note.origin == origin and note.expected == 0
 }
 
 fn is_sound_at(original: [Instruction], hardened: Hardened, address: Int) -> Bool {
@@ -64,7 +69,10 @@ fn is_sound_at(original: [Instruction], hardened: Hardened, address: Int) -> Boo
     return false
   }
 
-  if not flow.has_target and instruction.value != source.value { return false }
+  if source.op.operands != :address and instruction.value != source.value { return false }
+  if source.op == :onfault and not is_fresh_start(hardened, instruction.value, source.value) {
+    return false
+  }
 
   reaches_next = has_note(hardened, address + 1, note.origin + 1, note.expected, note.returning)
   reaches_target =

@@ -158,3 +158,23 @@ test "an addition that an image can't hold fails the audit" {
   expect isa.decode(isa.encode(unreadable.code)) fails :not_an_instruction(0)
   expect not passes(original, unreadable, 100)
 }
+
+test "an onfault that names anything but its handler's update fails the audit" {
+  original = assemble("onfault safe\nonfault other\njz safe\nother: halt\nsafe: jmp safe")
+  good = harden(original, 100)
+  expect good.code[1].op == :onfault
+  for address in 0..=good.code.size {
+    var moved = copy good
+    moved.code[1].value = u16(address)
+    expect passes(original, moved, 100) == (moved.code[1] == good.code[1])
+  }
+}
+
+test "a handler that doesn't take the zero of a fault fails the audit" {
+  original = assemble("onfault 2\nhalt\nhalt")
+  var bad = harden(original, 0)
+  top = bad.code[1].value
+  bad.notes[top].expected = 1
+  bad.code[top].value ^= 1
+  expect not passes(original, bad, 0)
+}

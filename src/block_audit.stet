@@ -25,11 +25,11 @@ pub spec fn signs_every_block(original: [Instruction], hardened: Hardened) -> Bo
 }
 
 // This defines a block. One starts at the reset, after anything that can lead elsewhere, and
-// wherever a jump, branch or call leads.
+// at each address that a jump, a branch, a call or an `onfault` names.
 pub spec fn starts_block(original: [Instruction], address: Int) -> Bool {
   address == 0
     or (original.get(address - 1) is some(before) and before.op.flow != :continues)
-    or any other in original { other.op.flow.has_target and other.value == address }
+    or any other in original { other.op.operands == :address and other.value == address }
 }
 
 // The blocks are numbered from 0 in address order, and there's one signature for each.
@@ -62,12 +62,13 @@ fn has_right_blocks(original: [Instruction], hardened: Hardened) -> Bool {
 fn find_targets(original: [Instruction]) -> List<Bool> {
   claim result.size == original.size
   claim every address in 0..original.size {
-    result[address] == any other in original { other.op.flow.has_target and other.value == address }
+    result[address]
+      == any other in original { other.op.operands == :address and other.value == address }
   }
 
   var is_target = List.filled(original.size, false)
   for instruction in original {
-    if instruction.op.flow.has_target and instruction.value < original.size {
+    if instruction.op.operands == :address and instruction.value < original.size {
       is_target[instruction.value] = true
     }
   }
@@ -133,11 +134,17 @@ fn has_right_stage_at(hardened: Hardened, address: Int) -> Bool {
 
   (not flow.reaches_next or has_stage(hardened, address + 1, stage))
     and (not flow.has_target or has_stage(hardened, instruction.value, stage))
+    and (instruction.op != :onfault or is_top(hardened, instruction.value))
 }
 
 // Whether this original instruction is the first of its block.
 fn is_first(hardened: Hardened, origin: Int) -> Bool {
   origin <= 0 or hardened.block_of.get(origin) != hardened.block_of.get(origin - 1)
+}
+
+// Whether a block's update is at this address.
+fn is_top(hardened: Hardened, address: Int) -> Bool {
+  has_stage(hardened, address, :entering) and hardened.notes[address].role == :update
 }
 
 fn has_stage(hardened: Hardened, address: Int, stage: Stage) -> Bool {

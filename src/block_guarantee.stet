@@ -124,7 +124,9 @@ fn step_visit(
   from = plain.address
   was_added = is_added(hardened, twin)
   if not was_added { _ = plain.step(original, readings) }
-  if twin.step(hardened.code, readings) is :stopped(_) { return :machine_stops }
+  event = twin.step(hardened.code, readings)
+  if event is :stopped(_) { return :machine_stops }
+  if event is :handled(_) { return :ends }
   if was_added { return :goes_on }
 
   stays = original[from].op.flow == :continues

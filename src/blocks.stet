@@ -7,9 +7,10 @@ pub data Block {
   start: Size,
   end: Size,  // one past its last instruction
   exit: Flow,
-  target: Size?,        // the block that its jump, branch or call names
-  next: Size?,          // the block that it runs on into, or that its call returns to
-  routes_in: Size = 0,  // the reset counts as a route into the first block
+  target: Size?,  // the block that its jump, branch or call names
+  next: Size?,    // the block that it runs on into, or that its call returns to
+  is_handler: Bool = false,
+  routes_in: Size = 0,  // the reset is a route into the first block, and a fault into a handler
   routine: Size = 0,    // the first of the blocks that are joined to it without a call or a return
 }
 
@@ -45,9 +46,20 @@ pub fn split(code: [Instruction]) -> List<Block> {
     blocks.push(Block { start, end, exit, target, next })
   }
 
+  for instruction in code {
+    if instruction.op == :onfault {
+      blocks[starting_at(blocks, instruction.value)].is_handler = true
+    }
+  }
+
   count_routes(edit blocks)
   group_routines(edit blocks)
   blocks
+}
+
+// Returns the block that starts at this address.
+pub fn starting_at(blocks: [Block], address: Size) -> Size {
+  blocks.partition_point(block => block.start < address)
 }
 
 // Returns the address of each block, in order.
@@ -57,7 +69,7 @@ fn find_starts(code: [Instruction]) -> List<Size> {
 
   var is_target = List.filled(code.size, false)
   for address, instruction in code {
-    if not instruction.op.flow.has_target { continue }
+    if instruction.op.operands != :address { continue }
     if instruction.value >= code.size { fail BadRoute.jumps_outside(address) }
     is_target[instruction.value] = true
   }
@@ -73,6 +85,7 @@ fn find_starts(code: [Instruction]) -> List<Size> {
 fn count_routes(edit blocks: [Block]) {
   blocks[0].routes_in = 1
   for index in 0..blocks.size {
+    if blocks[index].is_handler { blocks[index].routes_in += 1 }
     if blocks[index].target is some(target) { blocks[target].routes_in += 1 }
     if blocks[index].next is some(next) { blocks[next].routes_in += 1 }
   }

@@ -30,8 +30,20 @@ test "subroutines that share a ret are one routine" {
   expect blocks.map(block => block.routine) == [0, 0, 0, 3, 3, 3]
 }
 
+test "a handler starts a block, with one more route however many instructions name it" {
+  blocks = split(assemble("onfault 3\nonfault 3\nonfault 5\nshr r0\nhalt\nhalt"))
+  expect blocks.map(block => (block.start, block.is_handler, block.routes_in))
+    == [(0, false, 1), (3, true, 2), (5, true, 1)]
+
+  // Only running on into a handler joins it to the routine that armed it.
+  expect blocks.map(block => block.routine) == [0, 0, 2]
+}
+
 test "a route to nowhere is refused" {
   expect split([]) fails :no_code
   expect split(assemble("halt\njmp 2")) fails :jumps_outside(1)
-  for line in ["shr r0", "jz 0", "call 0"] { expect split(assemble(line)) fails :runs_off_end }
+  expect split(assemble("onfault 2\nhalt")) fails :jumps_outside(0)
+  for line in ["shr r0", "jz 0", "call 0", "onfault 0"] {
+    expect split(assemble(line)) fails :runs_off_end
+  }
 }

@@ -21,3 +21,8 @@ test "a loop of several blocks is checked first at its backward jump" {
   code = assemble("jz 2\nshr r0\njc 4\njmp 0\nhalt")
   expect wishlist(code, blocks.split(code)) == Wishlist { addresses: [4, 3, 0, 1, 2], required: 0 }
 }
+
+test "arming an earlier handler doesn't close a loop" {
+  code = assemble("jz 2\nonfault 0\njc 2\nhalt")
+  expect wishlist(code, blocks.split(code)) == Wishlist { addresses: [3, 2, 0, 1], required: 0 }
+}

@@ -15,7 +15,7 @@ pub fn catches_unlisted_jump(
   hardened = harden(original, budget)
   code = hardened.code
   if strayed.address >= code.size {
-    return strayed.step(code, readings) == :stopped(:outside_image)
+    return strayed.step(code, readings) is :stopped(:outside_image) | :handled(:outside_image)
   }
 
   if escapes(hardened)[strayed.address] is not none { return true }
@@ -26,9 +26,8 @@ pub fn catches_unlisted_jump(
     invariant meets_check(code, strayed.address, steps_left), has_wrong_signature(hardened, strayed)
 
     if code[strayed.address].op is :write | :halt | :ret { return false }
-    if step_astray(original, hardened, readings, edit strayed) is :stopped(stop) {
-      return stop.is_fault or stop == :out_of_readings
-    }
+    event = step_astray(original, hardened, readings, edit strayed)
+    if event is :stopped(stop) | :handled(stop) { return stop.is_fault or stop == :out_of_readings }
 
     steps_left -= 1
   }

@@ -103,13 +103,14 @@ pub table Likeness     | description: Str {
   same_return          | "the signature fits each place that this routine returns to"
   own_route            | "the signature fits this route even at the wrong time"
   own_route_past_write | "the signature fits this route even at the wrong time, which can skip a device write"
+  same_zero            | "the signature fits each place that a reset or a fault leads to"
 }
 
 // The signature that any of these blocks leaves is right at each of these addresses.
 pub data Lookalike { likeness: Likeness, from: List<Size>, to: List<Size> }
 
 pub fn lookalikes(hardened: Hardened) -> List<Lookalike> {
-  routine_lookalikes(hardened) + mistimed_routes(hardened)
+  routine_lookalikes(hardened) + mistimed_routes(hardened) + zero_lookalikes(hardened)
 }
 
 // A call or a return changes the stack, so a jump can't stand in for one, and every place where
@@ -173,4 +174,23 @@ fn mistimed_routes(hardened: Hardened) -> List<Lookalike> {
   }
 
   found
+}
+
+// Zero is right at the first block and at every handler, so a block that adjusts to zero for one of
+// them can stray to another. With only the first block, it's a merge like any other.
+fn zero_lookalikes(hardened: Hardened) -> List<Lookalike> {
+  if hardened.handlers().all(address => address == 0) { return [] }
+
+  var blocks = Set<Size>(), places = List<Size>()
+  for address, note in hardened.notes {
+    if note.expected == 0 { places.push(address) }
+    if note.role == :adjustment and (note.expected ^ hardened.code[address].value) == 0 {
+      blocks.add(note.block)
+    }
+  }
+
+  if blocks.is_empty() { return [] }
+  from = blocks.keys().sorted()
+  to = places.filter(address => from != [hardened.notes[address].block])
+  [Lookalike { likeness: :same_zero, from, to }]
 }

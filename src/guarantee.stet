@@ -72,7 +72,7 @@ fn step_both(
   }
 
   event = twin.step(hardened.code, readings)
-  event == wanted and event != :stopped(:check_tripped)
+  event == wanted and event is not :stopped(:check_tripped) | :handled(:check_tripped)
 }
 
 // Whether the states are the same in everything but the signature register.
@@ -93,6 +93,13 @@ spec fn are_in_step(hardened: Hardened, plain: Machine, twin: Machine) -> Bool {
     and notes[twin.address].expected == twin.state.registers[hardened.register]
     and agree(plain.state, twin.state, hardened.register)
     and stacks_match(hardened, plain.stack, twin.stack, notes[twin.address].returning)
+    and handlers_match(hardened, plain.handler, twin.handler)
+}
+
+// Both programs have the same handler armed, or neither has one.
+spec fn handlers_match(hardened: Hardened, plain: u16?, twin: u16?) -> Bool {
+  address = twin else return plain is none
+  plain is some(origin) and audit.is_fresh_start(hardened, address, origin)
 }
 
 // Each waiting caller is at the same place in both programs, and expects what its callee returns.

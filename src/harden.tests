@@ -9,7 +9,7 @@ fn check_count(hardened: Hardened) -> Int {
 fn first_writes(code: [Instruction]) -> List<Int> {
   var found = List<Int>(), has_written = false
   for address, instruction in code {
-    if code.any(other => other.op.flow.has_target and other.value == address) {
+    if code.any(other => other.op.operands == :address and other.value == address) {
       has_written = false
     }
 

@@ -17,6 +17,7 @@ data Printed {
   pairs: Set<(Int, Int)> = Set(),          // a block, and an address that it can jump to
   routine_pairs: Set<(Int, Int)> = Set(),  // those of the pairs that a routine's line gives
   mistimed_lines: List<Text> = [],
+  zero_line: Text? = none,
 }
 
 fn number_in(text: Str) -> Int {
@@ -68,8 +69,13 @@ fn Printed.read_entry(edit self, line: Str) {
   (from, rest) = around(line, " -> ")
   (to, reason) = around(rest, ": ")
   is_mistimed = reason.contains("wrong time")
-  expect is_mistimed or @mistimed_lines.is_empty()  // Those lines come last.
+  is_zero = reason.contains("a reset or a fault")
+
+  // The lines for the wrong time come last, apart from the one for zero.
+  expect @zero_line is none
+  expect is_mistimed or is_zero or @mistimed_lines.is_empty()
   if is_mistimed { @mistimed_lines.push(line) }
+  if is_zero { @zero_line = line }
 
   if from == "any block" {
     for address in @read_place(to) { @from_any_block[address] = reason }
@@ -80,7 +86,7 @@ fn Printed.read_entry(edit self, line: Str) {
     for address in @read_place(place) {
       for block in from.split(',') {
         @pairs.add((number_in(block), address))
-        if not is_mistimed { @routine_pairs.add((number_in(block), address)) }
+        if not is_mistimed and not is_zero { @routine_pairs.add((number_in(block), address)) }
       }
     }
   }
@@ -167,6 +173,26 @@ fn expect_right_mistimed_lines(hardened: Hardened, printed: Printed) {
   expect printed.mistimed_lines == lines
 }
 
+fn expected_zero_line(original: [Instruction], hardened: Hardened, printed: Printed) -> Text? {
+  if not original.any(instruction => instruction.op == :onfault and instruction.value != 0) {
+    return none
+  }
+
+  var sources = List<Text>(), places = List<Text>()
+  for index, block in printed.blocks {
+    if block.is_at.any(from => value_left(hardened, from) == 0) { sources.push("b{index}") }
+  }
+
+  if sources.is_empty() { return none }
+  for to, note in hardened.notes {
+    is_own = sources.size == 1 and sources[0] == "b{note.block}"
+    if note.expected == 0 and not is_own { places.push("b{note.block} at {to}") }
+  }
+
+  reason = "the signature fits each place that a reset or a fault leads to"
+  "{sources.join(", ")} -> {places.join(", ")}: {reason}"
+}
+
 fn expect_right_table(original: [Instruction], hardened: Hardened, printed: Printed) {
   code = hardened.code
   expect printed.blocks.flat_map(block => block.was_at) == List.filled_by(original.size, at => at)
@@ -209,6 +235,7 @@ fn expect_right_report(original: [Instruction], hardened: Hardened) {
   }
 
   expect_right_mistimed_lines(hardened, printed)
+  expect printed.zero_line == expected_zero_line(original, hardened, printed)
 }
 
 test "the printed list has every wrong jump that any route could miss" (
@@ -292,4 +319,13 @@ test "a jump that takes the other way of a branch is listed" {
   // From the read to just past the branch, which fires a burn wire that nobody commanded.
   expect outcome(hardened, Stray { from: 1, to: 5 }) == ([1], :halted)
   expect read_report(report(hardened)).pairs.has((0, 5))
+}
+
+test "a jump from the way back to the start into a handler is listed" {
+  hardened = harden(assemble("onfault safe\nread r0, 1\njmp 0\nsafe: write r0, 2\nhalt"), 1000)
+  expect outcome(hardened, none) == ([], :out_of_readings)
+
+  // From just before the `jmp` to the top of `safe`, which runs though there was no fault.
+  expect outcome(hardened, Stray { from: 4, to: 6 }) == ([5], :halted)
+  expect read_report(report(hardened)).pairs.has((0, 6))
 }

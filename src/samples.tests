@@ -2,14 +2,15 @@
 import random
 import ./isa { Instruction, Op }
 
-// Routes are drawn more often than their share, so that most programs have merges and calls.
-const common_ops: List<Op> = [:write, :read, :call, :call, :ret, :jz, :jnz, :addi]
+// Routes are drawn more often than their share, so that most programs have merges and calls, and
+// many have handlers.
+const common_ops: List<Op> = [:write, :read, :call, :call, :ret, :jz, :jnz, :addi, :onfault]
 
 // Returns a program with no route to nowhere, which leaves at least one register free.
 pub fn program(seed: Int, max_size: Int = 24) -> List<Instruction> {
   var rng = random.new(seed)
   size = 1 + rng.below(max_size)
-  ops = Op.all.filter(op => op is not :check | :onfault) + common_ops
+  ops = Op.all.filter(op => op != :check) + common_ops
   last_ops = ops.filter(op => not op.flow.reaches_next)
   registers = [0, 1, 14, rng.below(isa.register_count)]
   List.filled_by(size, address => {
@@ -30,7 +31,7 @@ pub const readings: List<u16> = [3, 0, 65_535, 1, 2, 40_000, 0, 7, 1, 1, 0, 5]
 pub fn every_program(size: Size) -> List<List<Instruction>> {
   var choices = List<Instruction>()
   for op in [Op.shr, :write, :ret, :halt] { choices.push(Instruction { op }) }
-  for op in [Op.jz, :jmp, :call] {
+  for op in [Op.jz, :jmp, :call, :onfault] {
     for target in 0..size { choices.push(Instruction { op, value: u16(target) }) }
   }
 

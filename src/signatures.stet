@@ -7,7 +7,7 @@ pub data Signature {
   returning: u16,  // what every `ret` of the block's routine has to leave
 }
 
-// Hands out each nonzero value once. Zero is kept for the reset.
+// Hands out each nonzero value once. Zero is kept for the reset and for faults.
 type Supply { used: Size = 0 }
 
 // Every value goes with a different instruction of the hardened image, so an image that fits in
@@ -57,12 +57,16 @@ pub fn assign(blocks: [Block]) -> List<Signature> {
   }
 
   // A merge gets a value of its own. Borrowing one route's signature would save an adjustment, but
-  // the other routes could then stray into that route's block unnoticed.
-  for index in 1..blocks.size {
-    if blocks[index].is_merge() { signatures[index].arriving = supply.fresh() }
+  // the other routes could then stray into that route's block unnoticed. A reset or a fault clears
+  // the register, so the blocks that they lead to have no choice.
+  for index, block in blocks {
+    if index == 0 or block.is_handler {
+      signatures[index].arriving = 0
+    } else if block.is_merge() {
+      signatures[index].arriving = supply.fresh()
+    }
   }
 
-  signatures[0].arriving = 0
   signatures
 }
 

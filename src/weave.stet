@@ -6,7 +6,7 @@
 //
 // A branch can't adjust for both of its ways at once. So one that names a merge is sent through a
 // detour after the last block, which adjusts and then jumps there.
-import ./blocks { Block }
+import ./blocks { Block, starting_at }
 import ./isa { Instruction, Register }
 import ./signatures { Signature }
 
@@ -34,6 +34,12 @@ pub data Hardened {
   register: Register,
   signatures: List<u16>,  // one for each block
   block_of: List<Size>,   // the block of each original instruction
+}
+
+// The address of each handler, once and in order.
+pub fn Hardened.handlers(self) -> List<u16> {
+  arming = @code.filter(instruction => instruction.op == :onfault)
+  Set.of(arming.map(instruction => instruction.value)).keys().sorted()
 }
 
 // The number of instructions that `weave` writes, apart from checks.
@@ -90,6 +96,11 @@ pub fn weave(
     } else {
       weaver.code[link.address].value = u16(starts[link.target])
     }
+  }
+
+  for edit instruction in weaver.code {
+    if instruction.op != :onfault { continue }
+    instruction.value = u16(starts[starting_at(blocks, instruction.value)])
   }
 
   inside = weaver.signatures.map(signature => signature.inside)

@@ -26,6 +26,24 @@ test "a loop, worked by hand" {
     """)
 }
 
+test "a handler that a branch also leads to, worked by hand" {
+  code = assemble("onfault safe\njz safe\nhalt\nsafe: jmp 0")
+  hardened = weave(code, blocks.split(code), 15, [false, false, false, false])
+  [first, last, safe] = hardened.signatures else panic("there are three blocks")
+  expect hardened.code == assemble("""
+            xori r15, {first}
+            onfault safe
+            jz detour
+            xori r15, {first ^ last}
+            halt
+    safe:   xori r15, {safe}
+            xori r15, {safe}
+            jmp 0
+    detour: xori r15, {first}
+            jmp safe
+    """)
+}
+
 test "the size is as promised, and every block has a different signature" (seed: Int) {
   code = samples.program(seed)
   hardened = with_every_check(code, 2)
@@ -53,5 +71,8 @@ test "the hardened program does what the original does, step for step" (seed: In
     state.registers[register] = 0
     expect state == original.state
     if event is :stopped(_) { return }
+    if event is :handled(_) {
+      expect hardened.notes[twin.address].origin == original.address
+    }
   }
 }
