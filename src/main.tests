@@ -282,3 +282,62 @@ test "run prints a handled fault among the writes, and exits by how the run ends
     }
   })
 }
+
+test "a handler turns the wire off after a wrong jump, and after a legal fault" with scenarios {
+  source = """
+    onfault safe
+    read r1, 5
+    cmpi r1, 0
+    jz done
+    set r0, 1
+    write r0, 6
+    load r2, r1
+    cmpi r1, 9
+    jz safe
+    set r0, 0
+    write r0, 6
+    done: halt
+    safe: set r0, 0
+    write r0, 6
+    halt
+    """
+  expected = """
+    5 blocks, with the signature in r15.
+    The image grew from 60 to 124 bytes.
+    Updates take 20, adjustments 20 and checks 24.
+    Faults are handled by b4 at 21.
+
+    block  signature  was at  is at        writes  checks
+    b0         40503  0-3     0-5, 27-28        0       1
+    b1         15470  4-8     6-12, 29-30       1       1
+    b2         55973  9-10    13-17             1       1
+    b3         30940  11      18-20             0       1
+    b4          5907  12-14   21-26             1       2
+
+    Wrong jumps between blocks that could go unnoticed:
+      any block -> b1 at 9: can write to a device before a check
+      any block -> b2 at 16: can write to a device before a check
+      any block -> b3 at 20: can halt before a check
+      any block -> b4 at 24: can write to a device before a check
+      any block -> b4 at 26: can halt before a check
+      b0 -> b1 at 6: the signature fits this route even at the wrong time
+      b1 -> b2 at 13: the signature fits this route even at the wrong time, which can skip a device write
+      b1 -> b0 at 0, b4 at 21: the signature fits each place that a reset or a fault leads to
+    Signatures also miss a jump within a block, even one that skips a write or takes a branch's other way.
+
+    """
+  made_safe = "handled at 21\ndevice 6 <- 0\nhalted at address 26\n"
+  with_tool(() => {
+    expect_report(source, "", expected)
+    expect run_command("run hard -r 1 --stray 9 18")
+      == CommandResult { stdout: "device 6 <- 1\na check tripped at address 19, {made_safe}" }
+    expect run_command("run hard -r 2000") == CommandResult {
+      stdout: "device 6 <- 1\nreached outside data memory at address 10, {made_safe}",
+    }
+
+    expect run_command("harden image -o small --budget 8") == refusal(
+      1,
+      "not enough space: checking the blocks that write to devices takes 12 bytes, and the budget is 8",
+    )
+  })
+}

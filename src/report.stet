@@ -5,7 +5,7 @@ import ./isa { instruction_bytes }
 import ./weave { Hardened, Role }
 
 pub fn report(hardened: Hardened) -> Text {
-  "{summary(hardened)}\n{block_table(hardened)}\n{gap_list(hardened)}"
+  "{summary(hardened)}{handler_line(hardened)}\n{block_table(hardened)}\n{gap_list(hardened)}"
 }
 
 fn summary(hardened: Hardened) -> Text {
@@ -17,6 +17,15 @@ fn summary(hardened: Hardened) -> Text {
     Updates take {updates}, adjustments {adjustments} and checks {bytes_of(hardened, :check)}.
 
     """
+}
+
+fn handler_line(hardened: Hardened) -> Text {
+  handlers = hardened.handlers().map(address => place_text(hardened, address))
+  if handlers.is_empty() { "" } else { "Faults are handled by {handlers.join(", ")}.\n" }
+}
+
+fn place_text(hardened: Hardened, address: Size) -> Text {
+  "b{hardened.notes[address].block} at {address}"
 }
 
 fn bytes_of(hardened: Hardened, role: Role) -> Int {
@@ -91,7 +100,7 @@ fn gap_list(hardened: Hardened) -> Text {
 
   for group in gaps.lookalikes(hardened) {
     from = group.from.map(block => "b{block}").join(", ")
-    to = group.to.map(address => "b{hardened.notes[address].block} at {address}").join(", ")
+    to = group.to.map(address => place_text(hardened, address)).join(", ")
     lines.add("  {from} -> {to}: {group.likeness.description}\n")
   }
 

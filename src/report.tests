@@ -12,6 +12,7 @@ import ./samples
 data PrintedBlock { signature: Int, was_at: List<Int>, is_at: List<Int>, writes: Int, checks: Int }
 
 data Printed {
+  fourth_line: Text,
   blocks: List<PrintedBlock> = [],
   from_any_block: Map<Int, Text> = Map(),  // what can follow a jump to each address
   pairs: Set<(Int, Int)> = Set(),          // a block, and an address that it can jump to
@@ -41,7 +42,7 @@ fn addresses_in(text: Str) -> List<Int> {
 }
 
 fn read_report(text: Str) -> Printed {
-  var printed = Printed {}
+  var printed = Printed { fourth_line: text.lines()[3] }
   (top, list) = around(text, "\nWrong jumps between blocks that could go unnoticed:\n")
   for line in around(top, "checks\n").1.lines() {
     cells = line.split_text("  ").filter(cell => not cell.is_blank())
@@ -193,6 +194,17 @@ fn expected_zero_line(original: [Instruction], hardened: Hardened, printed: Prin
   "{sources.join(", ")} -> {places.join(", ")}: {reason}"
 }
 
+fn expected_fourth_line(original: [Instruction], printed: Printed) -> Text {
+  var handlers = List<Text>()
+  for index, block in printed.blocks {
+    if original.has(Instruction { op: :onfault, value: u16(block.was_at[0]) }) {
+      handlers.push("b{index} at {block.is_at[0]}")
+    }
+  }
+
+  if handlers.is_empty() { "" } else { "Faults are handled by {handlers.join(", ")}." }
+}
+
 fn expect_right_table(original: [Instruction], hardened: Hardened, printed: Printed) {
   code = hardened.code
   expect printed.blocks.flat_map(block => block.was_at) == List.filled_by(original.size, at => at)
@@ -212,6 +224,7 @@ fn expect_right_table(original: [Instruction], hardened: Hardened, printed: Prin
 fn expect_right_report(original: [Instruction], hardened: Hardened) {
   printed = read_report(report(hardened))
   expect_right_table(original, hardened, printed)
+  expect printed.fourth_line == expected_fourth_line(original, printed)
 
   // A list that named everything would be complete too, so this asks for exactly the right words.
   for to, note in hardened.notes {

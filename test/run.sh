@@ -38,6 +38,21 @@ test "$(grep -c '^  b[0-9]* -> b[0-9]* at [0-9]*: .*can skip a device write$' ca
 "$PROGRAM" assemble listed.s -o listed.img
 cmp callers.hard listed.img
 
+# Thousands of handlers, each of which arms the next and then faults. A branch leads to each too, so
+# zero fits each handler, each detour and the first block.
+awk 'BEGIN {
+  for (i = 0; i < 7000; i++) print "h" i ": onfault h" i + 1 "\njz h" i + 1 "\nret"
+  print "h7000: halt"
+}' > handlers.s
+"$PROGRAM" assemble handlers.s -o handlers.img
+"$PROGRAM" harden handlers.img -o handlers.hard > handlers.report
+test "$(wc -c < handlers.hard)" -eq 262144
+test "$(sed -n 4p handlers.report | grep -o ' at ' | wc -l)" -eq 7000
+test "$(grep 'a reset or a fault' handlers.report | grep -o ' at ' | wc -l)" -eq 14001
+"$PROGRAM" run handlers.hard > after
+test "$(grep -c '^returned with no caller at .*, handled at ' after)" -eq 7000
+tail -n 1 after | grep -q '^halted'
+
 # A program that fills code memory leaves no room to harden it.
 awk 'BEGIN { for (i = 0; i < 65536; i++) print "halt" }' > full.s
 "$PROGRAM" assemble full.s -o full.img
