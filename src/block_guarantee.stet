@@ -109,8 +109,8 @@ fn step_visit(
   edit twin: Machine,
 ) -> Visit {
   proved require is_faithful(original, hardened), signs_every_block(original, hardened)
-  proved require are_in_step(hardened, plain, twin), returns_to_new_blocks(hardened, twin)
-  claim are_in_step(hardened, plain, twin), returns_to_new_blocks(hardened, twin)
+  proved require are_in_step(hardened, plain, twin), resumes_at_new_blocks(hardened, twin)
+  claim are_in_step(hardened, plain, twin), resumes_at_new_blocks(hardened, twin)
   claim if result == :ends { hardened.notes[twin.address].stage == :entering }
   claim if result == :goes_on and hardened.notes[old twin.address].stage == :entering {
     hardened.notes[twin.address].stage == :entering or holds_signature(hardened, plain, twin)
@@ -134,8 +134,12 @@ fn step_visit(
   if stays { :goes_on } else { :ends }
 }
 
-spec fn returns_to_new_blocks(hardened: Hardened, twin: Machine) -> Bool {
-  every address in twin.stack {
-    hardened.notes.get(address) is some(note) and note.stage == :entering
-  }
+// Wherever a `ret` or a fault would lead, a block has yet to be entered.
+spec fn resumes_at_new_blocks(hardened: Hardened, twin: Machine) -> Bool {
+  if twin.handler is some(handler) and not is_entering(hardened, handler) { return false }
+  every address in twin.stack { is_entering(hardened, address) }
+}
+
+spec fn is_entering(hardened: Hardened, address: Int) -> Bool {
+  hardened.notes.get(address) is some(note) and note.stage == :entering
 }

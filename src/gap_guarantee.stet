@@ -35,7 +35,7 @@ pub fn catches_unlisted_jump(
   false
 }
 
-// A wrong signature stays wrong, and no check lets it by.
+// A wrong signature stays wrong until a fault is handled, and no check lets it by.
 fn step_astray(
   original: [Instruction],
   hardened: Hardened,
@@ -44,9 +44,17 @@ fn step_astray(
 ) -> machine.Event {
   proved require is_faithful(original, hardened), has_wrong_signature(hardened, strayed)
   proved require hardened.code[strayed.address].op != :ret
-  claim has_wrong_signature(hardened, strayed)
-  claim if hardened.code[old strayed.address].op == :check { result == :stopped(:check_tripped) }
-  claim if result is not :stopped(_) {
+  claim if result is :handled(stop) {
+    stop.is_fault
+  } else {
+    has_wrong_signature(hardened, strayed)
+  }
+
+  claim if hardened.code[old strayed.address].op == :check {
+    result is :stopped(:check_tripped) | :handled(:check_tripped)
+  }
+
+  claim if result is not :stopped(_) | :handled(_) {
     instruction = hardened.code[old strayed.address]
     (instruction.op.flow.has_target and strayed.address == instruction.value)
       or (instruction.op is not :jmp | :call and strayed.address == old strayed.address + 1)
