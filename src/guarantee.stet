@@ -1,6 +1,6 @@
-// The proof that hardening doesn't change what a program does. Its two parts build on that, to show
-// what the signatures and checks achieve. Nothing here runs in the command.
-part block_guarantee, gap_guarantee
+// The proof that hardening doesn't change what a program does. Its parts build on that, to show
+// what the signatures, checks and handlers achieve. Nothing here runs in the command.
+part block_guarantee, fault_guarantee, gap_guarantee
 
 import ./audit { is_faithful, leads_on }
 import ./block_audit { numbers_the_blocks, signs_every_block, starts_block }
@@ -15,8 +15,20 @@ import ./weave { Hardened }
 pub fn runs_the_same(original: [Instruction], budget: Size, readings: [u16], steps: Size) -> Bool {
   claim if succeeds { result }
 
-  hardened = harden(original, budget)
-  var plain = Machine {}, twin = Machine {}
+  stay_in_step(original, harden(original, budget), readings, Machine {}, Machine {}, steps)
+}
+
+fn stay_in_step(
+  original: [Instruction],
+  hardened: Hardened,
+  readings: [u16],
+  take plain: Machine,
+  take twin: Machine,
+  steps: Size,
+) -> Bool {
+  proved require is_faithful(original, hardened), are_in_step(hardened, plain, twin)
+  claim result
+
   for _ in 0..steps {
     // The proof is an induction on this: the twin's notes always say where the original is.
     invariant are_in_step(hardened, plain, twin)

@@ -14,3 +14,23 @@ test "a jump to any address of a generated program is listed or caught" (seed: I
   code = samples.program(seed)
   expect catches_unlisted_jump(code, 1000, samples.readings, Machine { address: to })
 }
+
+test "a generated program recovers from a fault after any wrong jumps" (
+  seed: Int,
+  jumps: List<(u8, u16)>,
+) {
+  code = samples.program(seed)
+  hardened = harden(code, 1000)
+
+  // Each handler is armed in turn, and the last jump leaves the image, so there's always a fault.
+  for address, instruction in hardened.code {
+    if instruction.op != :onfault { continue }
+    var upsets: List<Upset> = [Upset { address, signature: 0 }]
+    for (to, signature) in jumps {
+      upsets.push(Upset { address: to % hardened.code.size, signature })
+    }
+
+    upsets.push(Upset { address: hardened.code.size, signature: 1 })
+    expect recovers_from_any_fault(code, 1000, samples.readings, upsets, 100)
+  }
+}
