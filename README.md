@@ -21,10 +21,37 @@ wrong jump to 11, and a check trips before the heater is touched.
 The exit code is 1 if a program is refused, 2 for a problem with the command line or a file, and 3 if
 a simulated run ends in a fault. A refused build writes nothing.
 
+## Handling a fault
+A fault stops the processor, which can leave a heater or a burn wire on for good. `onfault T` arms a
+handler to go to instead. In [this program](examples/antenna.s), the handler turns a burn wire off and
+starts again:
+
+    tmp/astray assemble examples/antenna.s -o tmp/antenna.img
+    tmp/astray harden tmp/antenna.img -o tmp/hard.img
+    tmp/astray run tmp/hard.img -r 165 -r 165 -r 1 --stray 9 17
+
+The wrong jump comes just after the wire goes on. It's caught, the wire goes off, and a second command
+finishes the job:
+
+    device 6 <- 1
+    a check tripped at address 18, handled at 22
+    device 6 <- 0
+    device 6 <- 1
+    device 6 <- 0
+    halted at address 21
+
+A program can have several handlers, and the report's fourth line names them. Each is hardened like
+any other block, from the same budget, and ordinary routes may lead to it too.
+
+**Each handler should be safe to run at any time.** A wrong jump can skip an `onfault`, or land on one
+before it's caught, so the handler that runs may not be the one that you meant, or none may be armed.
+
 ## What hardening adds
 - **An update** at the top of each block turns the value that arrives into the block's signature.
 - **An adjustment** on each route into a merge, and before each `ret`, makes those routes all bring
   one value. A branch to a merge gets there by a two-instruction detour at the end of the image.
+  A reset or a fault brings zero, so other routes into the first block or a handler are adjusted to
+  zero.
 - **A check** costs 4 bytes of the budget. They're bought in this order, and then by address:
   1. Before the first device write in each block. If these don't fit, the build is refused.
   2. Before the other device writes.
@@ -57,6 +84,13 @@ while that it runs. So a jump there can skip the rest of the block, or take the 
 branch. If the block has a device write, the line adds "which can skip a device write". No budget
 helps with these either. The line leaves out what a routine's line gives for the same block.
 
+    b1, b7 -> b0 at 0, b4 at 21, b1 at 30: the signature fits each place that a reset or a fault leads to
+
+Each block on the left adjusts to zero, which is right at every place on the right. No budget helps
+with these. The line only appears if some handler isn't the first block.
+
+Any fault counts as noticing a wrong jump, so what a handler then does is no gap.
+
 A jump that skips only added instructions or a `jmp`, and goes on just as the legal route would,
 changes nothing and isn't a wrong jump. So a block that's a lone `jmp` gets no such line, and nor does
 a route into a merge, which is adjusted last.
@@ -73,19 +107,25 @@ and a separate stack for 64 return addresses. A reset clears them all and starts
 memory holds 65,536 instructions of 4 bytes, and src/isa.stet has their encoding. There are no
 interrupts or computed jumps, and a program can't read its own code.
 
+There are five faults: a check that trips, leaving the image, reaching outside data memory, calling
+too deep and returning with no caller. If a handler is armed, the processor disarms it, clears the
+registers, flags and stack, keeps data memory, and goes on at the handler. Otherwise it stops. Nothing
+is armed at reset, and a second fault stops it unless `onfault` has run again.
+
 | Instruction | What it does | Sets the flags |
 |-|-|-|
 | `set a, N`, `mov a, b` | a = N or b | no |
 | `xori a, N` | a = a xor N | no |
 | `load a, b`, `store a, b` | reads a from, or writes it to, the memory word at address b | no |
 | `read a, N`, `write a, N` | reads a from, or writes it to, device N | no |
-| `check a, N` | stops with a fault unless a = N | no |
+| `check a, N` | faults unless a = N | no |
 | `add a, b`, `addi a, N`, `sub a, b` | arithmetic that wraps, with the carry or borrow in carry | yes |
 | `cmp a, b`, `cmpi a, N` | subtracts, and keeps only the flags | yes |
 | `andr a, b`, `orr a, b` | bitwise and and or, which clear carry | yes |
 | `shr a` | shifts right by one bit, into carry | yes |
 | `jmp T`, `jz T`, `jnz T`, `jc T`, `jnc T` | jumps always, or if zero or carry is set or clear | no |
 | `call T`, `ret`, `halt` | calls, returns or stops | no |
+| `onfault T` | arms T as the handler, in place of any earlier one | no |
 
 In assembly, N is decimal or `0x` hexadecimal, and T is a label or a number. `name:` defines a label,
 and `;` starts a comment. A line ends with LF, CR LF or CR.
@@ -95,14 +135,16 @@ and `;` starts a comment. A line ends with LF, CR LF or CR.
 code with the original, and the command panics rather than write code that fails it. It finds the
 original's blocks for itself. It checks that each has an update and a different signature, that no
 route reaches a device write without a check of that block, that the checks are within the budget,
-and that each instruction keeps the register right and the program unchanged.
+that each `onfault` names its handler's update, and that each instruction keeps the register right
+and the program unchanged.
 
 **Proved** of any code that has passed that audit, on the processor as src/machine.stet simulates
-it. A run here starts at a reset, and can have any readings and any length.
+it. A run here starts at a reset, and can have any readings, any length and any faults that the
+original would have.
 - No run trips a check (src/guarantee.stet).
 - Added instructions never disturb the program's registers, flags or memory. Each of the others
-  writes, stops and computes just as the original's did. At most five added ones run in a row, so
-  they always lead on to the program's.
+  writes, stops, computes and goes to a handler just as the original's did. At most five added ones
+  run in a row, so they always lead on to the program's.
 - Every block of the original has a different signature (src/block_guarantee.stet). In a run, the
   register holds it at each of the block's instructions, except that an adjustment can come between
   it and a `jmp`, `call` or `ret`.
@@ -113,6 +155,10 @@ it. A run here starts at a reset, and can have any readings and any length.
   wrong for that address. Whatever else the machine holds, it faults before it can write, halt or
   return, and can't loop forever (src/gap_guarantee.stet), unless the simulator runs out of readings
   first. Turning that search's answer into the report's lines is only tested.
+- After any number of wrong jumps, and whatever the signature holds, a fault is handled if an
+  `onfault` has run since the reset or the last fault. From there the hardened program does just what
+  the original would do from that `onfault`'s handler with the same memory, and trips no check unless
+  another jump goes wrong (src/fault_guarantee.stet).
 
 **Also proved:**
 - The bytes that `harden` saves decode to exactly the audited code, which was made from the bytes that
@@ -128,6 +174,6 @@ it. A run here starts at a reset, and can have any readings and any length.
   signature right. On those same programs, src/report.tests reads the report's text, tries a jump from
   each instruction to every address, and follows both ways out of each branch. It expects each to be
   caught unless it's listed, stays within its block or changes nothing. It also expects exactly the
-  "wrong time" lines that those jumps call for.
+  "wrong time" lines that those jumps call for, and exactly the line for zero that's described above.
 - That the simulator does what the table of instructions says, and that a save is all or nothing.
 - The order in which checks are bought, the assembler, and the rest of the report.

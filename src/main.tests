@@ -85,6 +85,27 @@ test "the hardened example writes what the original does, and catches a stray ju
   })
 }
 
+const antenna: [u8] = embed "../examples/antenna.s"
+
+test "the example's handler turns the wire off, and starts again" with scenarios {
+  expected = """
+    device 6 <- 1
+    a check tripped at address 18, handled at 22
+    device 6 <- 0
+    device 6 <- 1
+    device 6 <- 0
+    halted at address 21
+
+    """
+  with_tool(() => {
+    write_file("antenna.s", antenna)
+    expect run_command("assemble antenna.s -o antenna") == CommandResult {}
+    expect run_command("harden antenna -o hard").stdout.contains("handled by b4 at 22.\n")
+    expect run_command("run hard -r 165 -r 165 -r 1 --stray 9 17")
+      == CommandResult { stdout: expected }
+  })
+}
+
 test "a refused build leaves the output alone" with scenarios {
   with_tool(() => {
     assemble_heater()
