@@ -72,7 +72,10 @@ test "every wrong jump that a simulation misses is on the list" (seed: Int, spar
   var machine = Machine {}
   for _ in 0..60 {
     from = hardened.notes[machine.address].block
-    if machine.step(hardened.code, readings) is :stopped(_) { return }
+    event = machine.step(hardened.code, readings)
+    if event is :stopped(_) { return }
+    if event is :handled(_) { continue }  // A wrong start at a handler isn't a wrong jump.
+
     for to, note in hardened.notes {
       is_listed =
         exposed[to] is not none or alike.any(group => group.from.has(from) and group.to.has(to))
