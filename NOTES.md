@@ -1,7 +1,10 @@
 # Notes
 
 ## Open questions
-None.
+- Is it all right to refuse a program that has an `onfault` and names r1 to r15? Its signature used to
+  go in r0, where a fault's number would now overwrite it and trip the handler's first check, against
+  rules 1 and 7. So `harden` refuses it, and the program has to do with one register fewer. The other
+  way is to clear r0 at the handler, but that breaks rule 8, and would hide any wrong jump to there.
 
 ## Rules that must always hold
 1. A legal path never trips a check.
@@ -13,8 +16,9 @@ None.
 5. The checks never cost more than the budget.
 6. No wrong jump between blocks that could go unnoticed is missing from the list.
 7. After a handled fault, wherever it struck and whatever the signature held, the hardened program
-   does just what the original would do from that handler with the same memory, and trips no check
-   unless another jump goes wrong.
+   does just what the original would do from that handler with the same memory and the same
+   fault's number, and trips no check unless another jump goes wrong.
+8. A handler that a fault leads to always starts with that fault's number in r0.
 
 They all hold for programs with handlers. A fault that the original would have is a legal route, and
 goes to the same handler after hardening.
@@ -33,7 +37,8 @@ goes to the same handler after hardening.
   names the same blocks and places, since all of them share that value.
 - `harden` refuses an empty image, a jump or an `onfault` to outside the image, and a last instruction
   that could run off its end, even in code that's never reached.
-- It refuses an image that has a `check` already, and a program that names all sixteen registers.
+- It refuses an image that has a `check` already, and a program that uses all sixteen registers. An
+  `onfault` counts as using r0, even if it's never reached or its handler ignores the number.
 - Without `--budget`, it adds every check that fits in code memory.
 - A routine is all the blocks that are joined without a call or a return, so subroutines that jump
   into each other count as one. An `onfault` doesn't end a block, join two routines or close a loop.
