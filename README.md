@@ -59,8 +59,9 @@ before it's caught, so the handler that runs may not be the one that you meant, 
   4. Before each backward jump of a loop that can go round with no device write of its own.
   5. Before the last instruction of each block that still has none.
 
-The signature goes in the highest register that the program never names. Updates and adjustments are
-`xori`, so a wrong signature stays wrong until it meets a check.
+The signature goes in the highest register that the program never names. That can't be r0 if the
+program has an `onfault`, so such a program is refused unless it leaves one of r1 to r15 free. Updates
+and adjustments are `xori`, so a wrong signature stays wrong until it meets a check.
 
 ## Reading the list of wrong jumps
 Its addresses are the hardened image's.

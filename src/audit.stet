@@ -50,7 +50,8 @@ fn starts_right(hardened: Hardened) -> Bool {
 }
 
 // Whether a reset or a fault that leads to this address does what one that leads to `origin` would.
-// Both clear the signature, and empty the stack, so it doesn't matter what a `ret` would leave.
+// Both clear the signature, which is never in r0 if there's a handler. They also empty the stack,
+// so it doesn't matter what a `ret` would leave.
 pub fn is_fresh_start(hardened: Hardened, address: Int, origin: Int) -> Bool {
   hardened.notes.get(address) is some(note) and note.origin == origin and note.expected == 0
 }
@@ -64,7 +65,7 @@ fn is_sound_at(original: [Instruction], hardened: Hardened, address: Int) -> Boo
 
   source = original.get(note.origin) else return false
   flow = source.op.flow
-  if source.op == :check or source.names(hardened.register) { return false }
+  if source.op == :check or source.needs(hardened.register) { return false }
   if instruction.op != source.op or instruction.a != source.a or instruction.b != source.b {
     return false
   }

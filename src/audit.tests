@@ -178,3 +178,11 @@ test "a handler that doesn't take the zero of a fault fails the audit" {
   bad.code[top].value ^= 1
   expect not passes(original, bad, 0)
 }
+
+test "a signature in r0 fails the audit if there's a handler" {
+  for (program, is_sound) in [("jmp 1\nhalt", true), ("onfault 1\nhalt", false)] {
+    original = assemble(program)
+    in_r0 = weave.weave(original, blocks.split(original), 0, [true, true])
+    expect passes(original, in_r0, 100) == is_sound
+  }
+}

@@ -49,6 +49,17 @@ test "the signature goes in the highest register that the program never names" {
   expect harden(assemble(all_but_r0 + "shr r0\nhalt"), 0) fails Refusal.no_free_register
 }
 
+test "a program with a handler never has its signature in r0" {
+  r2_to_r15 = List.filled_by(14, number => "shr r{number + 2}\n").join("")
+  expect harden(assemble(r2_to_r15 + "onfault 0\nhalt"), 0).register == 1
+
+  // A wrong jump can land on an `onfault` that no legal route reaches.
+  for rest in ["onfault 0\nhalt", "halt\nonfault 0\nhalt"] {
+    expect harden(assemble(r2_to_r15 + "shr r1\n{rest}"), 0) fails Refusal.only_fault_register
+    expect harden(assemble(r2_to_r15 + "mov r0, r1\n{rest}"), 0) fails Refusal.no_free_register
+  }
+}
+
 test "an image isn't hardened twice" {
   expect harden(harden(assemble("halt"), 4).code, 4) fails Refusal.already_has_checks
 }

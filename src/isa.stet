@@ -15,6 +15,9 @@ pub const register_count = 16
 
 pub type Register = Int where 0 <= it < register_count
 
+// Where a handler is given its fault's number.
+pub const fault_register = 0
+
 // The fields that an instruction uses.
 pub table Operands    | has_a: Bool | has_b: Bool | has_value: Bool {
   nothing             | false       | false       | false
@@ -68,6 +71,11 @@ pub data Instruction { op: Op, a: Register = 0, b: Register = 0, value: u16 = 0 
 
 pub fn Instruction.names(self, register: Register) -> Bool {
   (@op.operands.has_a and @a == register) or (@op.operands.has_b and @b == register)
+}
+
+// An `onfault` names no register, but it lets a later fault write to one.
+pub fn Instruction.needs(self, register: Register) -> Bool {
+  @names(register) or (@op == :onfault and register == fault_register)
 }
 
 pub fn Instruction.has_stray_bits(self) -> Bool {

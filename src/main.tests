@@ -362,3 +362,16 @@ test "a handler turns the wire off after a wrong jump, and after a legal fault" 
     )
   })
 }
+
+test "a program with a handler is refused if only r0 is left for the signature" with scenarios {
+  all_but_r0 = List.filled_by(15, number => "shr r{number + 1}\n").join("")
+  with_tool(() => {
+    write_file("full.s", "onfault safe\n{all_but_r0}ret\nsafe: write r1, 6\nhalt")
+    expect run_command("assemble full.s -o full") == CommandResult {}
+    expect run_command("harden full -o hard") == refusal(
+      1,
+      "the program uses every register, and the signature needs one: with an onfault, r0 holds the fault's number",
+    )
+    expect read_file_bytes("hard") is none
+  })
+}
