@@ -108,10 +108,18 @@ and a separate stack for 64 return addresses. A reset clears them all and starts
 memory holds 65,536 instructions of 4 bytes, and src/isa.stet has their encoding. There are no
 interrupts or computed jumps, and a program can't read its own code.
 
-There are five faults: a check that trips, leaving the image, reaching outside data memory, calling
-too deep and returning with no caller. If a handler is armed, the processor disarms it, clears the
-registers, flags and stack, keeps data memory, and goes on at the handler. Otherwise it stops. Nothing
-is armed at reset, and a second fault stops it unless `onfault` has run again.
+There are five faults. If a handler is armed when one happens, the processor disarms it, clears the
+registers, flags and stack, keeps data memory, puts the fault's number in r0, and goes on at the
+handler. Otherwise it stops. Nothing is armed at reset, and a second fault stops it unless `onfault`
+has run again.
+
+| r0 | Fault |
+|-|-|
+| 1 | a check tripped |
+| 2 | left the image |
+| 3 | reached outside data memory |
+| 4 | called too deep |
+| 5 | returned with no caller |
 
 | Instruction | What it does | Sets the flags |
 |-|-|-|

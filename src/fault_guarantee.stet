@@ -7,9 +7,10 @@ pub data Upset { address: Size, signature: u16 }
 // Runs hardened code from a reset, with an upset before each step. That covers every run with any
 // number of wrong jumps, since an upset may also leave things as they were.
 //
-// At each fault, it starts the original afresh with the same memory, from the handler that the
-// original's own `onfault` names, and runs both on for any number of steps. Returns false if they
-// differ or a check trips, or if a fault isn't handled although a handler was armed.
+// At each fault, it starts the original afresh with the same memory and the fault's number, from
+// the handler that the original's own `onfault` names, and runs both on for any number of steps.
+// Returns false if they differ or a check trips, or if a fault isn't handled although a handler was
+// armed.
 pub fn recovers_from_any_fault(
   original: [Instruction],
   budget: Size,
@@ -34,9 +35,10 @@ pub fn recovers_from_any_fault(
 
     kept = State { memory: twin.state.memory, readings_used: twin.state.readings_used }
     match twin.step(hardened.code, readings) {
-      :handled(_) => {
+      :handled(fault) => {
         handler = armed.take() else return false
-        plain = Machine { address: handler, state: kept }
+        var plain = Machine { address: handler, state: kept }
+        plain.state.registers[0] = fault.number
         if not stay_in_step(original, hardened, readings, plain, copy twin, steps) { return false }
       }
       :stopped(stop) => if stop.is_fault and armed is not none { return false }

@@ -34,3 +34,28 @@ test "a generated program recovers from a fault after any wrong jumps" (
     expect recovers_from_any_fault(code, 1000, samples.readings, upsets, 100)
   }
 }
+
+test "a program runs the same whichever one register it leaves free" (seed: Int) {
+  sample = samples.program(seed)
+  has_handler = sample.any(instruction => instruction.op == :onfault)
+  for free in 0..isa.register_count {
+    // The sample gives up that register, and code that's never reached names all the others.
+    var code = copy sample
+    for edit instruction in code {
+      if instruction.op.operands.has_a and instruction.a == free { instruction.a ^= 1 }
+      if instruction.op.operands.has_b and instruction.b == free { instruction.b ^= 1 }
+    }
+
+    for a in 0..isa.register_count {
+      if a != free { code.push(Instruction { op: :shr, a }) }
+    }
+
+    code.push(Instruction { op: :halt })
+    if free == 0 and has_handler {
+      expect harden(code, 1000) fails :only_fault_register
+    } else {
+      expect harden(code, 1000).register == free
+      expect runs_the_same(code, 1000, samples.readings, 200)
+    }
+  }
+}

@@ -4,15 +4,16 @@ import ./isa { Instruction, Op }
 pub const memory_words = 1024
 pub const max_call_depth = 64
 
-pub table Stop    | message: Str                  | is_fault: Bool {
-  halted          | "halted"                      | false
-  out_of_readings | "ran out of readings"         | false
-  out_of_steps    | "ran out of steps"            | false
-  check_tripped   | "a check tripped"             | true
-  outside_image   | "left the image"              | true
-  outside_memory  | "reached outside data memory" | true
-  stack_full      | "called too deep"             | true
-  stack_empty     | "returned with no caller"     | true
+// A fault's handler is given its number. Zero is what a reset leaves, so no fault has that.
+pub table Stop    | message: Str                  | is_fault: Bool | number: u16 {
+  halted          | "halted"                      | false          | 0
+  out_of_readings | "ran out of readings"         | false          | 0
+  out_of_steps    | "ran out of steps"            | false          | 0
+  check_tripped   | "a check tripped"             | true           | 1
+  outside_image   | "left the image"              | true           | 2
+  outside_memory  | "reached outside data memory" | true           | 3
+  stack_full      | "called too deep"             | true           | 4
+  stack_empty     | "returned with no caller"     | true           | 5
 }
 
 pub data Write { device: u16, value: u16 }
@@ -43,6 +44,7 @@ pub fn Machine.step(edit self, code: [Instruction], readings: [u16]) -> Event {
   event = @attempt(code, readings)
   if event is :stopped(stop) and stop.is_fault and @handler is some(handler) {
     @restart_at(handler)
+    @state.registers[isa.fault_register] = stop.number
     return :handled(stop)
   }
 

@@ -91,23 +91,34 @@ test "onfault arms a handler in place of the last, and changes nothing else" (st
   expect machine == Machine { address: 1, stack: [4], handler: 7, state }
 }
 
-test "each fault goes to the handler, and only data memory is kept" (drawn: State) {
+test "each fault goes to the handler with its number, and only data memory is kept" (drawn: State) {
   var state = copy drawn
   state.registers[1] = 1024
-  cases: List<(Text, Size, Stop)> = [
-    ("check r1, 0", 2, :check_tripped),
-    ("", 2, :outside_image),
-    ("load r0, r1", 2, :outside_memory),
-    ("store r0, r1", 2, :outside_memory),
-    ("call 0", 64, :stack_full),
-    ("ret", 0, :stack_empty),
+  cases: List<(Text, Size, Stop, u16)> = [
+    ("check r1, 0", 2, :check_tripped, 1),
+    ("", 2, :outside_image, 2),
+    ("load r0, r1", 2, :outside_memory, 3),
+    ("store r0, r1", 2, :outside_memory, 3),
+    ("call 0", 64, :stack_full, 4),
+    ("ret", 0, :stack_empty, 5),
   ]
-  for (line, depth, fault) in cases {
+  for (line, depth, fault, number) in cases {
     var machine = Machine { stack: List.filled(depth, 5), handler: 7, state }
     expect machine.step(assemble(line), []) == :handled(fault)
-    kept = State { memory: state.memory, readings_used: state.readings_used }
+    var kept = State { memory: state.memory, readings_used: state.readings_used }
+    kept.registers[0] = number
     expect machine == Machine { address: 7, stack: [], handler: none, state: kept }
+
+    unarmed = Machine { stack: List.filled(depth, 5), state }
+    machine = copy unarmed
+    expect machine.step(assemble(line), []) == :stopped(fault)
+    expect machine == unarmed
   }
+}
+
+test "an ordinary route into a handler leaves r0 as it was" {
+  route = each("jmp safe", "jnz safe", "call safe", "shr r1")
+  expect outcome("set r0, 9\nonfault safe\n{route}\nsafe: write r0, 3\nhalt") == ([9], :halted)
 }
 
 test "a stop that isn't a fault doesn't go to the handler" {

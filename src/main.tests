@@ -294,7 +294,7 @@ test "run prints a handled fault among the writes, and exits by how the run ends
     expect run_command("list twice") == CommandResult { stdout: listing }
     expect run_command("run twice") == CommandResult {
       exit_code: 3,
-      stdout: "{handled}device 3 <- 0\ndevice 3 <- 7\nreturned with no caller at address 11\n",
+      stdout: "{handled}device 3 <- 3\ndevice 3 <- 7\nreturned with no caller at address 11\n",
     }
 
     // The load is the sixth instruction, and its fault takes just that step.
@@ -373,5 +373,112 @@ test "a program with a handler is refused if only r0 is left for the signature" 
       "the program uses every register, and the signature needs one: with an onfault, r0 holds the fault's number",
     )
     expect read_file_bytes("hard") is none
+  })
+}
+
+test "a handler in the first block tells each fault from the others, and from a reset"
+    with scenarios {
+  source = """
+    start: onfault start
+    write r0, 3
+    read r1, 5
+    cmpi r1, 4
+    jz deep
+    cmpi r1, 5
+    jz back
+    load r2, r1
+    halt
+    deep: call deep
+    back: ret
+    """
+  expected = """
+    5 blocks, with the signature in r15.
+    The image grew from 44 to 112 bytes.
+    Updates take 20, adjustments 28 and checks 20.
+    Faults are handled by b0 at 0.
+
+    block  signature  was at  is at        writes  checks
+    b0         40503  0-4     0-6, 24-25        1       1
+    b1         15470  5-6     7-10, 26-27       0       1
+    b2         55973  7-8     11-14             0       1
+    b3         30940  9       15-19             0       1
+    b4          5907  10      20-23             0       1
+
+    Wrong jumps between blocks that could go unnoticed:
+      any block -> b0 at 3: can write to a device before a check
+      any block -> b2 at 14: can halt before a check
+      any block -> b4 at 22-23: can return before a check
+      b0, b3 -> b3 at 15, b3 at 18, b0 at 25: the signature fits each way into this routine
+      b4 -> b3 at 19: the signature fits each place that this routine returns to
+      b0 -> b1 at 7: the signature fits this route even at the wrong time, which can skip a device write
+      b1 -> b2 at 11: the signature fits this route even at the wrong time
+    Signatures also miss a jump within a block, even one that skips a write or takes a branch's other way.
+
+    """
+  unhardened = """
+    device 3 <- 0
+    returned with no caller at address 10, handled at 0
+    device 3 <- 5
+    reached outside data memory at address 7, handled at 0
+    device 3 <- 3
+    called too deep at address 9, handled at 0
+    device 3 <- 4
+    halted at address 8
+
+    """
+  strayed_inside = """
+    device 3 <- 0
+    a check tripped at address 13, handled at 0
+    device 3 <- 1
+    returned with no caller at address 23, handled at 0
+    device 3 <- 5
+    halted at address 14
+
+    """
+  strayed_outside = """
+    device 3 <- 0
+    left the image at address 500, handled at 0
+    device 3 <- 2
+    reached outside data memory at address 12, handled at 0
+    device 3 <- 3
+    called too deep at address 18, handled at 0
+    device 3 <- 4
+    halted at address 14
+
+    """
+  with_tool(() => {
+    expect_report(source, "", expected)
+    expect run_command("run image -r 5 -r 2000 -r 4 -r 0") == CommandResult { stdout: unhardened }
+    expect run_command("run hard -r 5 -r 0 --stray 3 13")
+      == CommandResult { stdout: strayed_inside }
+    expect run_command("run hard -r 2000 -r 4 -r 0 --stray 3 500")
+      == CommandResult { stdout: strayed_outside }
+  })
+}
+
+test "a handler gets a number and cleared flags from a fault, but not from running on"
+    with scenarios {
+  source = """
+    onfault safe
+    set r0, 9
+    set r2, 8
+    read r1, 5
+    cmpi r1, 65535
+    store r2, r1
+    safe: write r0, 3
+    write r2, 3
+    jc kept
+    jz kept
+    halt
+    kept: halt
+    """
+  handled = "reached outside data memory at address 5, handled at 6\n"
+  with_tool(() => {
+    write_file("both.s", source)
+    expect run_command("assemble both.s -o both") == CommandResult {}
+    expect run_command("run both -r 1")
+      == CommandResult { stdout: "device 3 <- 9\ndevice 3 <- 8\nhalted at address 11\n" }
+    expect run_command("run both -r 1024")
+      == CommandResult { stdout: "{handled}device 3 <- 3\ndevice 3 <- 0\nhalted at address 10\n" }
   })
 }
