@@ -108,10 +108,13 @@ spec fn are_in_step(hardened: Hardened, plain: Machine, twin: Machine) -> Bool {
     and handlers_match(hardened, plain.handler, twin.handler)
 }
 
-// Both programs have the same handler armed, or neither has one.
+// Both programs have the same handler armed, or neither has one. A fault overwrites r0, so the
+// signature can't be there while one is armed.
 spec fn handlers_match(hardened: Hardened, plain: u16?, twin: u16?) -> Bool {
   address = twin else return plain is none
-  plain is some(origin) and audit.is_fresh_start(hardened, address, origin)
+  plain is some(origin)
+    and audit.is_fresh_start(hardened, address, origin)
+    and hardened.register != 0
 }
 
 // Each waiting caller is at the same place in both programs, and expects what its callee returns.
