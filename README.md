@@ -166,10 +166,13 @@ original would have.
   first. Turning that search's answer into the report's lines is only tested.
 - After any number of wrong jumps, and whatever the signature holds, a fault is handled if an
   `onfault` has run since the reset or the last fault. From there the hardened program does just what
-  the original would do from that `onfault`'s handler with the same memory, and trips no check unless
-  another jump goes wrong (src/fault_guarantee.stet).
+  the original would do from that `onfault`'s handler with the same memory and the fault's number in
+  r0, and trips no check unless another jump goes wrong (src/fault_guarantee.stet).
 
 **Also proved:**
+- In any program, and whatever the machine held, each handled fault leaves the number that the table
+  of faults gives it in r0. Otherwise only an instruction that names r0 can change it
+  (src/machine.stet).
 - The bytes that `harden` saves decode to exactly the audited code, which was made from the bytes that
   it read. The report that it prints is on that same code (src/main.stet and src/isa.stet).
 - Given how many checks are required and how much else is in the image, space is refused exactly

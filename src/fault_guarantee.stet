@@ -37,6 +37,10 @@ pub fn recovers_from_any_fault(
     match twin.step(hardened.code, readings) {
       :handled(fault) => {
         handler = armed.take() else return false
+
+        // The runs aren't compared in the signature's register, so the number mustn't be there.
+        if hardened.register == 0 { return false }
+
         var plain = Machine { address: handler, state: kept }
         plain.state.registers[0] = fault.number
         if not stay_in_step(original, hardened, readings, plain, copy twin, steps) { return false }

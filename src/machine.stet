@@ -41,6 +41,17 @@ pub data Machine {
 // Runs one instruction, and goes to the handler if it faults. If it stops the machine instead, the
 // address stays where it was.
 pub fn Machine.step(edit self, code: [Instruction], readings: [u16]) -> Event {
+  // A handler is told which fault it was, whatever the machine held.
+  claim (result is :handled(_)) == (old @handler is not none and fault_due(old self, code) != 0)
+  claim if result is :handled(fault) {
+    @state.registers[0] == fault_due(old self, code) and fault.number == fault_due(old self, code)
+  }
+
+  // Nothing else takes r0 away from the program, or shows it a fault that never happened.
+  claim if result is not :handled(_) and @state.registers[0] != old @state.registers[0] {
+    code[old @address].names(0)
+  }
+
   event = @attempt(code, readings)
   if event is :stopped(stop) and stop.is_fault and @handler is some(handler) {
     @restart_at(handler)
@@ -49,6 +60,18 @@ pub fn Machine.step(edit self, code: [Instruction], readings: [u16]) -> Event {
   }
 
   event
+}
+
+// The number of the fault that the next step has, or zero if it has none.
+spec fn fault_due(machine: Machine, code: [Instruction]) -> Int {
+  Instruction { op, a, b, value } = code.get(machine.address) else return 2
+  match op {
+    :check if machine.state.registers[a] != value => 1
+    :load | :store if machine.state.registers[b] >= 1024 => 3
+    :call if machine.stack.size >= 64 => 4
+    :ret if machine.stack.is_empty() => 5
+    else => 0
+  }
 }
 
 // This is a reset, except for where it starts and that it keeps data memory.
