@@ -40,6 +40,28 @@ finishes the job:
     device 6 <- 0
     halted at address 21
 
+A handler starts with [the fault's number](#the-processor) in r0, and is free to ignore it. In
+[this program](examples/beacon.s) the handler is the first block, and sends the number over the radio:
+
+    start:  write r0, 3     ; 0 after a reset, or else the fault's number
+            onfault start
+
+Here it starts from a reset, then stores to a bad address, and then takes a wrong jump:
+
+    tmp/astray assemble examples/beacon.s -o tmp/beacon.img
+    tmp/astray harden tmp/beacon.img -o tmp/hard.img
+    tmp/astray run tmp/hard.img -r 2000 -r 7 -r 10 -r 7 --stray 9 1
+
+    device 3 <- 0
+    reached outside data memory at address 8, handled at 0
+    device 3 <- 3
+    a check tripped at address 1, handled at 0
+    device 3 <- 1
+    ran out of readings at address 6
+
+Only a fault gives a number. A jump, a call or any other route into a handler leaves r0 as it was. The
+number says how a fault was noticed, so a wrong jump can lead to any of the five.
+
 A program can have several handlers, and the report's fourth line names them. Each is hardened like
 any other block, from the same budget, and ordinary routes may lead to it too.
 

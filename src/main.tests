@@ -106,6 +106,27 @@ test "the example's handler turns the wire off, and starts again" with scenarios
   })
 }
 
+const beacon: [u8] = embed "../examples/beacon.s"
+
+test "the example's handler sends its fault's number over the radio" with scenarios {
+  expected = """
+    device 3 <- 0
+    reached outside data memory at address 8, handled at 0
+    device 3 <- 3
+    a check tripped at address 1, handled at 0
+    device 3 <- 1
+    ran out of readings at address 6
+
+    """
+  with_tool(() => {
+    write_file("beacon.s", beacon)
+    expect run_command("assemble beacon.s -o beacon") == CommandResult {}
+    expect run_command("harden beacon -o hard").stdout.contains("handled by b0 at 0.\n")
+    expect run_command("run hard -r 2000 -r 7 -r 10 -r 7 --stray 9 1")
+      == CommandResult { stdout: expected }
+  })
+}
+
 test "a refused build leaves the output alone" with scenarios {
   with_tool(() => {
     assemble_heater()

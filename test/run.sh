@@ -42,7 +42,7 @@ cmp callers.hard listed.img
 # zero fits each handler, each detour and the first block.
 awk 'BEGIN {
   for (i = 0; i < 7000; i++) print "h" i ": onfault h" i + 1 "\njz h" i + 1 "\nret"
-  print "h7000: halt"
+  print "h7000: write r0, 3\nhalt"
 }' > handlers.s
 "$PROGRAM" assemble handlers.s -o handlers.img
 "$PROGRAM" harden handlers.img -o handlers.hard > handlers.report
@@ -51,6 +51,7 @@ test "$(sed -n 4p handlers.report | grep -o ' at ' | wc -l)" -eq 7000
 test "$(grep 'a reset or a fault' handlers.report | grep -o ' at ' | wc -l)" -eq 14001
 "$PROGRAM" run handlers.hard > after
 test "$(grep -c '^returned with no caller at .*, handled at ' after)" -eq 7000
+grep -qx 'device 3 <- 5' after
 tail -n 1 after | grep -q '^halted'
 
 # A program that fills code memory leaves no room to harden it.
