@@ -85,6 +85,10 @@ The signature goes in the highest register that the program never names. That ca
 program has an `onfault`, so such a program is refused unless it leaves one of r1 to r15 free. Updates
 and adjustments are `xori`, so a wrong signature stays wrong until it meets a check.
 
+An image that was hardened before faults had numbers is unsafe if it has an `onfault` and its report
+says "the signature in r0", since its handler's first check now trips. Free a register, and harden the
+program again.
+
 ## Reading the list of wrong jumps
 Its addresses are the hardened image's.
 
