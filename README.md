@@ -166,34 +166,39 @@ In assembly, N is decimal or `0x` hexadecimal, and T is a label or a number. `na
 and `;` starts a comment. A line ends with LF, CR LF or CR.
 
 ## How sure is it?
+A *legal run* starts at a reset and has no wrong jump. It can have any readings, any length and any
+faults that the original would have.
+
 **Checked on every build.** An audit (src/audit.stet and src/block_audit.stet) compares the hardened
 code with the original, and the command panics rather than write code that fails it. It finds the
-original's blocks for itself. It checks that each has an update and a different signature, that no
-route reaches a device write without a check of that block, that the checks are within the budget,
-that each `onfault` names its handler's update, and that each instruction keeps the register right
-and the program unchanged.
-
-**Proved** of any code that has passed that audit, on the processor as src/machine.stet simulates
-it. A run here starts at a reset, and can have any readings, any length and any faults that the
-original would have.
-- No run trips a check (src/guarantee.stet).
-- Added instructions never disturb the program's registers, flags or memory. Each of the others
-  writes, stops, computes and goes to a handler just as the original's did. At most five added ones
-  run in a row, so they always lead on to the program's.
-- Every block of the original has a different signature (src/block_guarantee.stet). In a run, the
-  register holds it at each of the block's instructions, except that an adjustment can come between
-  it and a `jmp`, `call` or `ret`.
-- In a run, each device write follows a check for its own block's signature, made since the program
-  last entered that block.
+original's blocks for itself, and checks that:
+- Every block has an update and a different signature.
+- No legal route reaches a device write without a check of that block.
 - The checks cost no more than the budget, and the image fits in code memory.
-- Take a jump to an address that the search for "any block" gaps passes over, with a signature that's
-  wrong for that address. Whatever else the machine holds, it faults before it can write, halt or
-  return, and can't loop forever (src/gap_guarantee.stet), unless the simulator runs out of readings
-  first. Turning that search's answer into the report's lines is only tested.
-- After any number of wrong jumps, and whatever the signature holds, a fault is handled if an
-  `onfault` has run since the reset or the last fault. From there the hardened program does just what
-  the original would do from that `onfault`'s handler with the same memory and the fault's number in
-  r0, and trips no check unless another jump goes wrong (src/fault_guarantee.stet).
+- Each `onfault` names its handler's update.
+- Each instruction keeps the signature right and the program unchanged.
+
+**Proved** of every image that passes that audit, on the processor as src/machine.stet simulates it.
+In a legal run (src/guarantee.stet and src/block_guarantee.stet):
+- No check trips.
+- Added instructions never disturb the program's registers, flags or memory, and at most five of them
+  run in a row.
+- The program writes, computes, stops and goes to its handlers just as the original does.
+- Each block runs with its own signature in the register, except that an adjustment can come just
+  before its `jmp`, `call` or `ret`.
+- Each device write follows a check for its own block's signature, made since the program last entered
+  that block.
+
+After a wrong jump (src/gap_guarantee.stet and src/fault_guarantee.stet):
+- The jump is caught if the signature is wrong where it lands, and `harden` found no "any block" gap
+  there. That is, the program faults before it can write to a device, halt or return, and can't loop
+  forever. The simulator may run out of readings first.
+- A fault is handled if an `onfault` has run since the reset or the last fault, however many jumps
+  have gone wrong. The program then does just what the original would do from that handler, with the
+  same memory and the fault's number in r0. It trips no check unless another jump goes wrong.
+
+Catching a wrong jump doesn't undo it. Before the fault it can read a device, arm another handler or
+store to memory, and the handler gets that memory as it was left.
 
 **Also proved:**
 - In any program, and whatever the machine held, each handled fault leaves the number that the table
@@ -208,10 +213,10 @@ original would have.
 - That the pass's code passes the audit, on generated programs and on all small ones (up to four
   instructions, with one operation of each kind). If it ever didn't, nothing would be written.
 - That a program isn't refused without a reason. The proofs of a run only cover builds that succeed.
-- That the printed list is complete, and in particular that it has the wrong jumps that leave the
-  signature right. On those same programs, src/report.tests reads the report's text, tries a jump from
-  each instruction to every address, and follows both ways out of each branch. It expects each to be
-  caught unless it's listed, stays within its block or changes nothing. It also expects exactly the
-  "wrong time" lines that those jumps call for, and exactly the line for zero that's described above.
+- That the printed list is complete: that it shows each "any block" gap that was found, and each wrong
+  jump between blocks that leaves the signature right. On the generated and the small programs,
+  src/report.tests tries a jump from each instruction to every address. Each has to be caught, be in
+  the report's text, stay within its block or change nothing. The "wrong time" lines and the line for
+  zero have to be exact.
 - That the simulator does what the table of instructions says, and that a save is all or nothing.
-- The order in which checks are bought, the assembler, and the rest of the report.
+- The order in which checks are bought, the assembler, what `run` prints, and the rest of the report.
