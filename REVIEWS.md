@@ -60,6 +60,6 @@ These aren't bugs by today's rules, but each could hurt a user. Each program is 
    hardened at 45b9da8 turns the wire on, faults, and stops at its handler's first check with the wire
    still on. Only README.md warns of it. This goes with the open question in NOTES.md.
 
-6. **A second `--stray` silently replaces the first.** On the program in 3, `--stray 3 7 --stray 50 0`
-   makes neither jump. Someone who's trying two wrong jumps could think that both were tried. Should a
-   repeat be refused?
+6. **A second `--stray` silently replaces the first.** On the program in 3, `--stray 3 7 --stray 1 3`
+   makes only the second jump, and shows the wire going off, with no warning. Both jumps together
+   would leave it on. Should a repeat be refused?
