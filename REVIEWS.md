@@ -63,3 +63,53 @@ These aren't bugs by today's rules, but each could hurt a user. Each program is 
 6. **A second `--stray` silently replaces the first.** On the program in 3, `--stray 3 7 --stray 1 3`
    makes only the second jump, and shows the wire going off, with no warning. Both jumps together
    would leave it on. Should a repeat be refused?
+
+## 2027-01-08, a second review, of 69ae8f3
+No bug was found. This review looked where the first didn't.
+
+### What was tried
+- 1,500 random programs of 50 to 45,000 instructions, against a separate model. Of those, 1,375 were
+  hardened, and 32 filled code memory before they had all their checks. It agreed on each refusal for
+  space, each size, the checks that were bought, and the "any block" addresses. Each jump that leaves
+  the signature right was listed, stayed within its block or changed nothing, though these were only
+  sampled where a value fits over 300 places. Each image ran as its original did, and came back the
+  same from `list` and `assemble`.
+- The 568 of them with no `onfault`, against the builds from before each of the last two tickets. The
+  images, reports and runs were the same.
+- Each bit of each jump's target flipped for good, in the three examples, at tight and ample budgets.
+- Odd, huge, missing and repeated option values, and 60,000 readings in one run.
+- Odd file names, and an output that's a redirected stream, a named pipe, a dangling link or over the
+  file size limit. In 600 builds that were sent a signal at a random moment, the file was always the
+  old image or the new.
+- Each ASCII character at eight places in a line of assembly, and sources of up to 40 MB.
+
+### For the owner to decide
+These go on from the six above, and are written the same way. They aren't bugs by today's rules.
+
+7. **A handler that counted on r0 being zero now turns the wire on.**
+
+       onfault safe / read r1, 5 / load r2, r1 / halt
+       safe: write r0, 6 / halt
+
+   With `-r 2000` it printed `device 6 <- 0` at 45b9da8, when a fault cleared every register. The same
+   image now prints `device 6 <- 3`, and a tripped check would write 1. The last ticket asked for the
+   number, but README.md's warning about older images only covers a signature in r0, and this one's is
+   in r15. Should it also say to look over older handlers that read r0 before they set it?
+
+8. **A flipped bit that stays in code memory can get past every check.** Harden examples/antenna.s, and
+   flip one bit so that `jmp 11` at address 31 becomes `jmp 15`. With `-r 165 -r 0 -r 1` the wire goes
+   on, and the program goes round 15, 30 and 31 for good, with no fault. The same jump made once, by
+   `--stray 31 15`, is caught, and the wire goes off. Likewise, each of the 16 flips of its `onfault`'s
+   target goes unseen in a good run, and leaves the wire on after README.md's `--stray 9 17`.
+   README.md supposes "one wrong jump" and "no other damage", but a student could take a flipped
+   target for just that. Can code memory be hit? If so, should README.md or the report name this case?
+
+9. **What's left of an older image passes its checks, since all builds use the same signatures.**
+
+       read r1, 5 / cmpi r1, 165 / jz fire / halt / fire: set r0, 1 / write r0, 6 / halt
+       read r1, 4 / write r1, 3 / halt
+
+   Harden each line, and copy the second image over the first, as an upload that doesn't erase would.
+   With `-r 0 --stray 1 8` it fires the wire and halts as usual, though the second program never names
+   device 6. README.md supposes that a jump to outside the image faults, but an image doesn't hold its
+   own length. Does an upload erase the rest of code memory? If not, should README.md say to?
