@@ -503,3 +503,47 @@ test "a handler gets a number and cleared flags from a fault, but not from runni
       == CommandResult { stdout: "{handled}device 3 <- 3\ndevice 3 <- 0\nhalted at address 10\n" }
   })
 }
+
+test "the report warns of a store that outlasts the fault which catches the jump" with scenarios {
+  source = """
+    start: onfault start
+    load r1, r2
+    write r1, 6
+    read r3, 5
+    cmpi r3, 165
+    jnz start
+    set r1, 1
+    store r1, r2
+    jmp start
+    """
+  expected = """
+    2 blocks, with the signature in r15.
+    The image grew from 36 to 64 bytes.
+    Updates take 8, adjustments 12 and checks 8.
+    Faults are handled by b0 at 0.
+
+    block  signature  was at  is at       writes  checks
+    b0         40503  0-5     0-7, 14-15       1       1
+    b1         15470  6-8     8-13             0       1
+
+    Wrong jumps between blocks that could go unnoticed:
+      any block -> b0 at 4: can write to a device before a check
+      any block -> b0 at 5-7: can store to memory before a check
+      any block -> b1 at 8-10: can store to memory before a check
+      b0 -> b1 at 8: the signature fits this route even at the wrong time, which can skip a device write
+    Signatures also miss a jump within a block, even one that skips a write or takes a branch's other way.
+
+    """
+  strayed = """
+    device 6 <- 0
+    a check tripped at address 11, handled at 0
+    device 6 <- 1
+    device 6 <- 1
+    ran out of readings at address 5
+
+    """
+  with_tool(() => {
+    expect_report(source, "", expected)
+    expect run_command("run hard -r 0 -r 0 --stray 6 9") == CommandResult { stdout: strayed }
+  })
+}
