@@ -35,6 +35,37 @@ pub fn catches_unlisted_jump(
   false
 }
 
+// Runs hardened code on from a wrong jump in the same way. Data memory is all that a handler keeps,
+// so this returns false if the jump changes it, in a program that has a handler.
+pub fn unlisted_jump_spares_memory(
+  original: [Instruction],
+  budget: Size,
+  readings: [u16],
+  take strayed: Machine,
+) -> Bool {
+  claim if succeeds { result }
+
+  hardened = harden(original, budget)
+  code = hardened.code
+  if not code.any(instruction => instruction.op == :onfault) { return true }
+  if not has_wrong_signature(hardened, strayed) { return true }
+  if escapes(hardened)[strayed.address] is not none { return true }
+
+  memory_before = strayed.state.memory
+  var steps_left = code.size
+  while steps_left > 0 {
+    invariant meets_check(code, strayed.address, steps_left), has_wrong_signature(hardened, strayed)
+
+    event = step_astray(original, hardened, readings, edit strayed)
+    if strayed.state.memory != memory_before { return false }
+    if event is :stopped(_) | :handled(_) { return true }
+
+    steps_left -= 1
+  }
+
+  false
+}
+
 // A wrong signature stays wrong until a fault is handled, and no check lets it by.
 fn step_astray(
   original: [Instruction],
@@ -62,6 +93,9 @@ fn step_astray(
 
   claim if result == :stopped(:halted) { hardened.code[old strayed.address].op == :halt }
   claim result != :stopped(:out_of_steps)
+  claim if hardened.code[old strayed.address].op != :store {
+    strayed.state.memory == old strayed.state.memory
+  }
 
   proof xor_keeps_apart(
     hardened.notes[strayed.address].expected,

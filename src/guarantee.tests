@@ -15,6 +15,16 @@ test "a jump to any address of a generated program is listed or caught" (seed: I
   expect catches_unlisted_jump(code, 1000, samples.readings, Machine { address: to })
 }
 
+test "a jump to any address of a generated program is listed or spares memory" (seed: Int) {
+  code = samples.program(seed)
+
+  // With these registers, a store changes memory and doesn't fault.
+  state = State { registers: [1; isa.register_count] }
+  for address in 0..harden(code, 1000).code.size {
+    expect unlisted_jump_spares_memory(code, 1000, samples.readings, Machine { address, state })
+  }
+}
+
 test "a generated program recovers from a fault after any wrong jumps" (
   seed: Int,
   jumps: List<(u8, u16)>,
