@@ -28,6 +28,10 @@ goes to the same handler after hardening.
 - The budget covers the checks alone. Updates and adjustments only have to fit in code memory.
 - A wrong jump is unnoticed if the program can write to a device, halt, return or loop forever before
   a fault. Any fault counts as noticing it, so what a handler then does is no gap.
+- In a program with an `onfault`, reachable or not, it's also unnoticed if any `store` can run before a
+  check, whether or not anything loads that word.
+- An address is on one "any block" line at most, the first that applies of write, halt, return, loop
+  and store. These lines go in order of their first address.
 - A wrong start, at reset or at a handler, isn't a wrong jump.
 - A block's "wrong time" line names its addresses in ascending order. These lines come after the
   routines' lines, in block order. The list says `none` only if it has no line of any kind.

@@ -98,6 +98,13 @@ A jump to one of these addresses can write, halt, return or loop forever before 
 larger budget closes most such gaps, but nothing stops a jump straight onto a `write` or a `halt`.
 The list errs on the safe side: a wrong jump that returns may well be caught in the caller.
 
+    any block -> b1 at 8-10: can store to memory before a check
+
+A jump to one of these is caught, but a `store` can run first, in that block or a later one. A handler
+keeps data memory, so the program can go on to act on the wrong word, and fire a burn wire. Only a
+program with an `onfault` gets these lines. An address that's on one of the lines above isn't named
+again, though it may be able to store too.
+
     b8 -> b4 at 16, b6 at 23: the signature fits each place that this routine returns to
 
 From any block on the left, the signature is right at every place on the right. Even the place that
@@ -116,7 +123,8 @@ helps with these either. The line leaves out what a routine's line gives for the
 Each block on the left adjusts to zero, which is right at every place on the right. No budget helps
 with these. The line only appears if some handler isn't the first block.
 
-Any fault counts as noticing a wrong jump, so what a handler then does is no gap.
+Apart from those stores, any fault counts as noticing a wrong jump, so what a handler then does is no
+gap.
 
 A jump that skips only added instructions or a `jmp`, and goes on just as the legal route would,
 changes nothing and isn't a wrong jump. So a block that's a lone `jmp` gets no such line, and nor does
@@ -191,14 +199,16 @@ In a legal run (src/guarantee.stet and src/block_guarantee.stet):
 
 After a wrong jump (src/gap_guarantee.stet and src/fault_guarantee.stet):
 - The jump is caught if the signature is wrong where it lands, and `harden` found no "any block" gap
-  there. That is, the program faults before it can write to a device, halt or return, and can't loop
-  forever. The simulator may run out of readings first.
+  there, or only a store. That is, the program faults before it can write to a device, halt or return,
+  and can't loop forever. The simulator may run out of readings first.
+- If it found no gap there at all, and the image has an `onfault`, data memory doesn't change between
+  such a jump and its fault.
 - A fault is handled if an `onfault` has run since the reset or the last fault, however many jumps
   have gone wrong. The program then does just what the original would do from that handler, with the
   same memory and the fault's number in r0. It trips no check unless another jump goes wrong.
 
-Catching a wrong jump doesn't undo it. Before the fault it can read a device, arm another handler or
-store to memory, and the handler gets that memory as it was left.
+Catching a wrong jump doesn't undo it. Before the fault it can read a device or arm another handler,
+and the list warns of neither.
 
 **Also proved:**
 - In any program, and whatever the machine held, each handled fault leaves the number that the table

@@ -2,8 +2,8 @@
 part of guarantee
 
 // Runs hardened code on from a wrong jump, which may have left the machine in any state at all.
-// Returns false if the jump could have gone unnoticed, although its address isn't listed and the
-// signature is wrong for it.
+// Returns false if the jump isn't caught, although the signature is wrong for its address, and that
+// isn't listed for anything worse than a store.
 pub fn catches_unlisted_jump(
   original: [Instruction],
   budget: Size,
@@ -18,12 +18,13 @@ pub fn catches_unlisted_jump(
     return strayed.step(code, readings) is :stopped(:outside_image) | :handled(:outside_image)
   }
 
-  if escapes(hardened)[strayed.address] is not none { return true }
+  if escapes(hardened)[strayed.address] is some(escape) and escape != :stores { return true }
   if not has_wrong_signature(hardened, strayed) { return true }
 
   var steps_left = code.size
   while steps_left > 0 {
-    invariant meets_check(code, strayed.address, steps_left), has_wrong_signature(hardened, strayed)
+    invariant meets_check(code, strayed.address, steps_left, may_store: true)
+    invariant has_wrong_signature(hardened, strayed)
 
     if code[strayed.address].op is :write | :halt | :ret { return false }
     event = step_astray(original, hardened, readings, edit strayed)
@@ -54,7 +55,8 @@ pub fn unlisted_jump_spares_memory(
   memory_before = strayed.state.memory
   var steps_left = code.size
   while steps_left > 0 {
-    invariant meets_check(code, strayed.address, steps_left), has_wrong_signature(hardened, strayed)
+    invariant meets_check(code, strayed.address, steps_left, may_store: false)
+    invariant has_wrong_signature(hardened, strayed)
 
     event = step_astray(original, hardened, readings, edit strayed)
     if strayed.state.memory != memory_before { return false }

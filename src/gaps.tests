@@ -27,6 +27,19 @@ test "a check closes the gaps before it" {
     == "xori:caught call:caught xori:caught check:caught halt:halts xori:caught check:caught xori:returns ret:returns"
 }
 
+test "a store is a gap only in a program with an onfault, even one that's never reached" {
+  expect escapes_in("store r0, r1\nhalt", 4) == "xori:caught store:caught check:caught halt:halts"
+  expect escapes_in("store r0, r1\nhalt\nend: onfault end\nhalt", 8)
+    == "xori:stores store:stores check:caught halt:halts xori:caught onfault:caught check:caught halt:halts"
+}
+
+test "a store counts in a later block, and gives way to every other gap" {
+  expect escapes_in("onfault 0\ncall f\nhalt\nf: store r0, r1\nret", 8)
+    == "xori:stores onfault:stores call:stores xori:caught check:caught halt:halts xori:stores store:stores check:caught xori:returns ret:returns"
+  expect escapes_in("onfault 0\nstore r0, r1\njmp 0", 0)
+    == "xori:loops onfault:loops store:loops xori:loops jmp:loops"
+}
+
 test "calls, returns and routes with no adjustment have lookalikes" {
   expect lookalikes(harden(assemble("jz 3\njc 3\njmp 0\nhalt"), 0)) == [
     Lookalike { likeness: :own_route, from: [0], to: [2] },
@@ -77,8 +90,9 @@ test "every wrong jump that a simulation misses is on the list" (seed: Int, spar
     if event is :handled(_) { continue }  // A wrong start at a handler isn't a wrong jump.
 
     for to, note in hardened.notes {
-      is_listed =
-        exposed[to] is not none or alike.any(group => group.from.has(from) and group.to.has(to))
+      // A jump that can only store has to end in a fault too.
+      is_listed = (exposed[to] is some(escape) and escape != :stores)
+        or alike.any(group => group.from.has(from) and group.to.has(to))
       if is_listed or note.block == from { continue }
 
       fits = machine.state.registers[hardened.register] == note.expected

@@ -101,10 +101,13 @@ fn Printed.read_place(self, text: Str) -> List<Int> {
   addresses
 }
 
+const can_store = "can store to memory before a check"
+
 // Follows every route from an address, with each branch going both ways. Returns the words for the
 // worst that can happen before a check trips, or none if one always trips first.
 fn worst_after(hardened: Hardened, start: Int, start_value: u16) -> Str? {
-  var places: List<(Int, u16)> = [(start, start_value)], halts = false, returns = false
+  var places: List<(Int, u16)> = [(start, start_value)]
+  var halts = false, returns = false, stores = false
 
   // A route that's longer than the code has a loop.
   for _ in 0..=hardened.code.size {
@@ -116,6 +119,7 @@ fn worst_after(hardened: Hardened, start: Int, start_value: u16) -> Str? {
       if op == :check and value != instruction.value { continue }
       halts = halts or op == :halt
       returns = returns or op == :ret
+      stores = stores or op == :store
 
       left = value_after(hardened, address, value)
       if op.flow.has_target { places.push_unique((instruction.value, left)) }
@@ -125,7 +129,9 @@ fn worst_after(hardened: Hardened, start: Int, start_value: u16) -> Str? {
 
   if halts { return "can halt before a check" }
   if returns { return "can return before a check" }
-  if places.is_empty() { none } else { "can loop forever before a check" }
+  if not places.is_empty() { return "can loop forever before a check" }
+  if stores and hardened.code.any(instruction => instruction.op == :onfault) { return can_store }
+  none
 }
 
 fn value_after(hardened: Hardened, address: Int, value: u16) -> u16 {
@@ -239,10 +245,13 @@ fn expect_right_report(original: [Instruction], hardened: Hardened) {
         continue
       }
 
-      if printed.from_any_block.has(to) { continue }
+      // A line for a store says that the jump is still caught, so it's no excuse for one that
+      // isn't.
+      listed = printed.from_any_block.get(to)
+      if listed is some(reason) and reason != can_store { continue }
       expect not fits_wrongly(hardened, block, to)
       for value in values {
-        if value != note.expected { expect worst_after(hardened, to, value) is none }
+        if value != note.expected { expect worst_after(hardened, to, value) == listed }
       }
     }
   }

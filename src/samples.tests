@@ -30,7 +30,7 @@ pub const readings: List<u16> = [3, 0, 65_535, 1, 2, 40_000, 0, 7, 1, 1, 0, 5]
 // Returns every program of this size with no route to nowhere, using one operation of each kind.
 pub fn every_program(size: Size) -> List<List<Instruction>> {
   var choices = List<Instruction>()
-  for op in [Op.shr, :write, :ret, :halt] { choices.push(Instruction { op }) }
+  for op in [Op.shr, :store, :write, :ret, :halt] { choices.push(Instruction { op }) }
   for op in [Op.jz, :jmp, :call, :onfault] {
     for target in 0..size { choices.push(Instruction { op, value: u16(target) }) }
   }
