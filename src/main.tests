@@ -547,3 +547,89 @@ test "the report warns of a store that outlasts the fault which catches the jump
     expect run_command("run hard -r 0 -r 0 --stray 6 9") == CommandResult { stdout: strayed }
   })
 }
+
+test "the report names a branch's way that begins with a detour or an adjustment" with scenarios {
+  source = """
+    read r1, 5
+    cmpi r1, 165
+    jz fire
+    cmpi r1, 166
+    jnz no
+    fire: set r0, 1
+    store r0, r2
+    write r0, 6
+    no: halt
+    """
+  expected = """
+    4 blocks, with the signature in r15.
+    The image grew from 36 to 92 bytes.
+    Updates take 16, adjustments 24 and checks 16.
+
+    block  signature  was at  is at       writes  checks
+    b0         40503  0-2     0-4, 19-20       0       1
+    b1         15470  3-4     5-9, 21-22       0       1
+    b2         55973  5-7     10-15            1       1
+    b3         30940  8       16-18            0       1
+
+    Wrong jumps between blocks that could go unnoticed:
+      any block -> b2 at 14: can write to a device before a check
+      any block -> b3 at 18: can halt before a check
+      b0 -> b1 at 5, b2 via 19: the signature fits this route even at the wrong time
+      b1 -> b2 via 9, b3 via 21: the signature fits this route even at the wrong time
+    Signatures also miss a jump within a block, even one that skips a write or takes a branch's other way.
+
+    """
+  fired = CommandResult { stdout: "device 6 <- 1\nhalted at address 18\n" }
+  with_tool(() => {
+    expect_report(source, "", expected)
+    expect run_command("run hard -r 0") == CommandResult { stdout: "halted at address 18\n" }
+    expect run_command("run hard -r 0 --stray 4 19") == fired
+    expect run_command("run hard -r 0 --stray 8 9") == fired
+  })
+}
+
+test "the report names two ways to one block, but not a way back to the same block" with scenarios {
+  source = """
+    onfault safe
+    read r1, 5
+    jmp keep
+    keep: store r1, r2
+    again: write r1, 3
+    shr r1
+    jnz again
+    write r1, 7
+    jc end
+    end: store r1, r2
+    safe: halt
+    """
+  expected = """
+    6 blocks, with the signature in r15.
+    The image grew from 44 to 104 bytes.
+    Updates take 24, adjustments 28 and checks 8.
+    Faults are handled by b5 at 20.
+
+    block  signature  was at  is at         writes  checks
+    b0         40503  0-2     0-3                0       0
+    b1         15470  3       4-6                0       0
+    b2         55973  4-6     7-11, 22-23        1       1
+    b3         30940  7-8     12-16, 24-25       1       1
+    b4          5907  9       17-19              0       0
+    b5         46410  10      20-21              0       0
+
+    Wrong jumps between blocks that could go unnoticed:
+      any block -> b0 at 0-3: can store to memory before a check
+      any block -> b1 at 4-5: can store to memory before a check
+      any block -> b2 at 9: can write to a device before a check
+      any block -> b3 at 14: can write to a device before a check
+      any block -> b3 at 15-16, 24-25: can halt before a check
+      any block -> b4 at 17-19: can halt before a check
+      any block -> b5 at 20-21: can halt before a check
+      b0 -> b1 at 4: the signature fits this route even at the wrong time
+      b2 -> b3 at 12: the signature fits this route even at the wrong time, which can skip a device write
+      b3 -> b4 via 16, b4 via 24: the signature fits this route even at the wrong time, which can skip a device write
+      b4 -> b0 at 0, b5 at 20: the signature fits each place that a reset or a fault leads to
+    Signatures also miss a jump within a block, even one that skips a write or takes a branch's other way.
+
+    """
+  with_tool(() => { expect_report(source, "--budget 8", expected) })
+}
