@@ -93,8 +93,10 @@ fn Printed.read_entry(edit self, line: Str) {
   }
 }
 
-// Reads text such as "b2 at 3-5", which has to agree with the table.
+// Reads text such as "b2 at 3-5", which has to agree with the table, or "b2 via 9".
 fn Printed.read_place(self, text: Str) -> List<Int> {
+  if text.cut_text(" via ") is (_, some(address)) { return [number_in(address)] }
+
   (block, spans) = around(text, " at ")
   addresses = addresses_in(spans)
   expect addresses.all(address => @blocks[number_in(block)].is_at.has(address))
@@ -154,9 +156,27 @@ fn can_change_the_run(hardened: Hardened, from: Int, to: Int) -> Bool {
     or (op.flow is :continues | :branches and not changes_nothing(hardened, from + 1, to))
 }
 
+// Follows added instructions from this address, and returns that of the first of the program's own.
+fn next_original(hardened: Hardened, start: Int) -> Int {
+  var address = start
+  while hardened.notes[address].role != :original {
+    instruction = hardened.code[address]
+    if instruction.op == :jmp { address = instruction.value } else { address += 1 }
+  }
+
+  address
+}
+
+// A jump from a block with a branch leaves it if another block runs next, wherever it lands.
+fn leaves_block(hardened: Hardened, block: PrintedBlock, to: Int) -> Bool {
+  if not block.is_at.has(to) { return true }
+  block.is_at.any(address => hardened.code[address].op.flow == :branches)
+    and not block.is_at.has(next_original(hardened, to))
+}
+
 // Whether there's a wrong jump from this block to another that finds the signature right.
 fn fits_wrongly(hardened: Hardened, block: PrintedBlock, to: Int) -> Bool {
-  not block.is_at.has(to) and block.is_at.any(from => {
+  leaves_block(hardened, block, to) and block.is_at.any(from => {
     value_left(hardened, from) == hardened.notes[to].expected
       and can_change_the_run(hardened, from, to)
   })
@@ -168,7 +188,9 @@ fn expect_right_mistimed_lines(hardened: Hardened, printed: Printed) {
     var places = List<Text>()
     for to, note in hardened.notes {
       if note.expected != block.signature or printed.routine_pairs.has((index, to)) { continue }
-      if fits_wrongly(hardened, block, to) { places.push("b{note.block} at {to}") }
+      if not fits_wrongly(hardened, block, to) { continue }
+      entered = hardened.notes[next_original(hardened, to)].block
+      places.push(if block.is_at.has(to) { "b{entered} via {to}" } else { "b{note.block} at {to}" })
     }
 
     if places.is_empty() { continue }
@@ -249,7 +271,13 @@ fn expect_right_report(original: [Instruction], hardened: Hardened) {
       // isn't.
       listed = printed.from_any_block.get(to)
       if listed is some(reason) and reason != can_store { continue }
-      expect not fits_wrongly(hardened, block, to)
+
+      // A block's jump onto the `jmp` of its own detour is listed by where that leads.
+      if fits_wrongly(hardened, block, to) {
+        expect note.block == index and note.role == :detour_jump
+        expect printed.pairs.has((index, hardened.code[to].value))
+      }
+
       for value in values {
         if value != note.expected { expect worst_after(hardened, to, value) == listed }
       }
