@@ -14,7 +14,9 @@
 4. Added instructions never disturb the program's registers or flags, so the hardened program does
    what the original did.
 5. The checks never cost more than the budget.
-6. No wrong jump between blocks that could go unnoticed is missing from the list.
+6. No wrong jump between blocks that could go unnoticed is missing from the list. That counts one
+   that can store before a check in a program with an `onfault`, and one to the start of a branch's
+   way to another block.
 7. After a handled fault, wherever it struck and whatever the signature held, the hardened program
    does just what the original would do from that handler with the same memory and the same
    fault's number, and trips no check unless another jump goes wrong.
@@ -35,6 +37,8 @@ goes to the same handler after hardening.
 - A wrong start, at reset or at a handler, isn't a wrong jump.
 - A block's "wrong time" line names its addresses in ascending order. These lines come after the
   routines' lines, in block order. The list says `none` only if it has no line of any kind.
+- Only a "wrong time" line says `via`. The table and the other lines count a detour or an adjustment as
+  part of the block that it leaves. A block's jump onto the `jmp` of its own detour is within the block.
 - A jump from one `ret` of a routine to another isn't a route, and gets no such line. Every `ret` is
   on an "any block" line.
 - The line for zero comes after all the others. If a `call` brings zero, its routine's line stays, and

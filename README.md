@@ -118,6 +118,12 @@ while that it runs. So a jump there can skip the rest of the block, or take the 
 branch. If the block has a device write, the line adds "which can skip a device write". No budget
 helps with these either. The line leaves out what a routine's line gives for the same block.
 
+    b1 -> b2 at 8, b3 via 34: the signature fits this route even at the wrong time
+
+A block that ends in a branch names each of its ways that leads to another block, even if both lead to
+the same one. `via` marks a way that begins with a detour or an adjustment: here 34 is one of b1's own
+addresses, but a jump to it starts b3 whatever the flags say.
+
     b1, b7 -> b0 at 0, b4 at 21, b1 at 30: the signature fits each place that a reset or a fault leads to
 
 Each block on the left adjusts to zero, which is right at every place on the right. No budget helps
@@ -128,10 +134,10 @@ gap.
 
 A jump that skips only added instructions or a `jmp`, and goes on just as the legal route would,
 changes nothing and isn't a wrong jump. So a block that's a lone `jmp` gets no such line, and nor does
-a route into a merge, which is adjusted last.
+one that goes into a merge without a branch, since its route is adjusted last.
 
 Signatures also can't see a jump within a block, even one that skips a write or takes a branch's
-other way. These aren't listed.
+other way. Apart from the ways marked `via`, these aren't listed.
 
 The list supposes one wrong jump, which follows an instruction, and no other damage. It also supposes
 that the processor faults on a jump to outside the image, as the simulator does.

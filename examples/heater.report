@@ -24,7 +24,7 @@ Wrong jumps between blocks that could go unnoticed:
   any block -> b8 at 32-33: can return before a check
   b3, b5, b7 -> b3 at 15, b5 at 22, b7 at 25, b7 at 39: the signature fits each way into this routine
   b8 -> b4 at 16, b6 at 23: the signature fits each place that this routine returns to
-  b1 -> b2 at 8: the signature fits this route even at the wrong time
-  b4 -> b5 at 19: the signature fits this route even at the wrong time
+  b1 -> b2 at 8, b3 via 34: the signature fits this route even at the wrong time
+  b4 -> b5 at 19, b1 via 36: the signature fits this route even at the wrong time
   b7 -> b8 at 29: the signature fits this route even at the wrong time
 Signatures also miss a jump within a block, even one that skips a write or takes a branch's other way.

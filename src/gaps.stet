@@ -174,13 +174,19 @@ fn routine_lookalikes(hardened: Hardened) -> List<Lookalike> {
 }
 
 // A route with no adjustment brings the block's own signature, so that's right at its far end from
-// the moment that the block's update has run. A route into a merge is adjusted last, and by then
-// there's nothing left to skip but a `jmp`, or a `call`, which its routine's line covers.
+// the moment that the block's update has run. It's just as right at an adjustment, and one that
+// comes after a branch begins a way to another block. A jump to any other adjustment is within the
+// block, and after one there's nothing left to skip but a `jmp`, or a `call`, which its routine's
+// line covers.
 fn mistimed_routes(hardened: Hardened) -> List<Lookalike> {
-  var tops = Map<u16, List<Size>>()
+  var entrances = Map<u16, List<Size>>()
   var own_ops = List.filled(hardened.signatures.size, List<Op>())
   for address, note in hardened.notes {
-    if note.role == :update { tops.get_or_insert(note.expected, []).push(address) }
+    follows_branch = own_ops[note.block].last() is some(op) and op.flow == :branches
+    if note.role == :update or (note.role == :adjustment and follows_branch) {
+      entrances.get_or_insert(note.expected, []).push(address)
+    }
+
     if note.role == :original { own_ops[note.block].push(hardened.code[address].op) }
   }
 
@@ -189,8 +195,8 @@ fn mistimed_routes(hardened: Hardened) -> List<Lookalike> {
     // Skipping a lone `jmp` changes nothing, and a routine's line gives the route of a `call`.
     if ops == [Op.jmp] or ops.has(:call) { continue }
 
-    places = tops.get(hardened.signatures[block]) else continue
-    to = places.filter(address => hardened.notes[address].block != block)
+    places = entrances.get(hardened.signatures[block]) else continue
+    to = places.filter(address => hardened.block_reached(address) != block)
     likeness: Likeness = if ops.has(:write) { :own_route_past_write } else { :own_route }
     if not to.is_empty() { found.push(Lookalike { likeness, from: [block], to }) }
   }

@@ -40,10 +40,10 @@ test "a store counts in a later block, and gives way to every other gap" {
     == "xori:loops onfault:loops store:loops xori:loops jmp:loops"
 }
 
-test "calls, returns and routes with no adjustment have lookalikes" {
+test "calls, returns and a branch's ways have lookalikes" {
   expect lookalikes(harden(assemble("jz 3\njc 3\njmp 0\nhalt"), 0)) == [
-    Lookalike { likeness: :own_route, from: [0], to: [2] },
-    Lookalike { likeness: :own_route, from: [1], to: [4] },
+    Lookalike { likeness: :own_route, from: [0], to: [2, 9] },
+    Lookalike { likeness: :own_route, from: [1], to: [4, 11] },
   ]
 
   expect lookalikes(harden(assemble("call 0\nhalt"), 0)).is_empty()

@@ -231,7 +231,7 @@ test "the report names both ways out of a branch" with scenarios {
   })
 }
 
-test "a lone jmp, a route into a merge and a call get no line for the wrong time" with scenarios {
+test "a lone jmp, running into a merge and a call get no line for the wrong time" with scenarios {
   source = """
     jmp boot
     boot: set r0, 3
@@ -362,8 +362,8 @@ test "a handler turns the wire off after a wrong jump, and after a legal fault" 
       any block -> b3 at 20: can halt before a check
       any block -> b4 at 24: can write to a device before a check
       any block -> b4 at 26: can halt before a check
-      b0 -> b1 at 6: the signature fits this route even at the wrong time
-      b1 -> b2 at 13: the signature fits this route even at the wrong time, which can skip a device write
+      b0 -> b1 at 6, b3 via 27: the signature fits this route even at the wrong time
+      b1 -> b2 at 13, b4 via 29: the signature fits this route even at the wrong time, which can skip a device write
       b1 -> b0 at 0, b4 at 21: the signature fits each place that a reset or a fault leads to
     Signatures also miss a jump within a block, even one that skips a write or takes a branch's other way.
 
@@ -431,8 +431,8 @@ test "a handler in the first block tells each fault from the others, and from a 
       any block -> b4 at 22-23: can return before a check
       b0, b3 -> b3 at 15, b3 at 18, b0 at 25: the signature fits each way into this routine
       b4 -> b3 at 19: the signature fits each place that this routine returns to
-      b0 -> b1 at 7: the signature fits this route even at the wrong time, which can skip a device write
-      b1 -> b2 at 11: the signature fits this route even at the wrong time
+      b0 -> b1 at 7, b3 via 24: the signature fits this route even at the wrong time, which can skip a device write
+      b1 -> b2 at 11, b4 via 26: the signature fits this route even at the wrong time
     Signatures also miss a jump within a block, even one that skips a write or takes a branch's other way.
 
     """

@@ -1,6 +1,6 @@
 // Says what hardening did, for a person to read.
 import unicode
-import ./gaps { Escape }
+import ./gaps { Escape, Likeness }
 import ./isa { instruction_bytes }
 import ./weave { Hardened, Role }
 
@@ -100,12 +100,22 @@ fn gap_list(hardened: Hardened) -> Text {
 
   for group in gaps.lookalikes(hardened) {
     from = group.from.map(block => "b{block}").join(", ")
-    to = group.to.map(address => place_text(hardened, address)).join(", ")
+    to = group.to.map(address => landing_text(hardened, group.likeness, address)).join(", ")
     lines.add("  {from} -> {to}: {group.likeness.description}\n")
   }
 
   if lines.is_empty() { lines = "  none\n" }
   "Wrong jumps between blocks that could go unnoticed:\n{lines}{blind_spots}\n"
+}
+
+// A route that begins with an adjustment is named by the block that it leads to.
+fn landing_text(hardened: Hardened, likeness: Likeness, address: Size) -> Text {
+  is_route = likeness is :own_route | :own_route_past_write
+  if is_route and hardened.notes[address].role == :adjustment {
+    "b{hardened.block_reached(address)} via {address}"
+  } else {
+    place_text(hardened, address)
+  }
 }
 
 const blind_spots = "Signatures also miss a jump within a block, even one that skips a write or takes a branch's other way."

@@ -379,3 +379,17 @@ test "a jump from the way back to the start into a handler is listed" {
   expect outcome(hardened, Stray { from: 4, to: 6 }) == ([5], :halted)
   expect read_report(report(hardened)).pairs.has((0, 6))
 }
+
+test "if both ways of a branch bring zero, a jump from one to the other is listed by its end" {
+  hardened = harden(assemble("onfault safe\njmp wait\nwait: jz 0\nsafe: halt"), 0)
+  printed = read_report(report(hardened))
+  expect printed.mistimed_lines == [
+    "b0 -> b1 at 3: the signature fits this route even at the wrong time",
+    "b1 -> b2 via 5, b0 via 8: the signature fits this route even at the wrong time",
+  ]
+
+  // Zero is right at b1's own `jmp 0` as well, but that doesn't begin a way.
+  expect hardened.code[9] == Instruction { op: :jmp, value: 0 }
+  expect printed.zero_line
+    == "b1 -> b0 at 0, b2 at 6: the signature fits each place that a reset or a fault leads to"
+}

@@ -42,6 +42,9 @@ pub fn Hardened.handlers(self) -> List<u16> {
   Set.of(arming.map(instruction => instruction.value)).keys().sorted()
 }
 
+// The block whose own instructions run next from this address.
+pub fn Hardened.block_reached(self, address: Size) -> Size { @block_of[@notes[address].origin] }
+
 // The number of instructions that `weave` writes, apart from checks.
 pub fn size_without_checks(blocks: [Block]) -> Int {
   blocks.sum(block => {

@@ -30,9 +30,11 @@ test "$(wc -l < after)" -eq 12001
 test "$(wc -c < callers.hard)" -eq 262144
 test "$(grep -v 'wrong time' callers.report | wc -c)" -lt 2000000
 
-# Each branch but the last has one way that doesn't lead to a merge, and gets a line for it.
-test "$(grep -c 'wrong time' callers.report)" -eq 5999
-test "$(grep -c '^  b[0-9]* -> b[0-9]* at [0-9]*: .*can skip a device write$' callers.report)" -eq 5999
+# Each branch gets a line for its two ways. One leads to the merge, and so does the last one's other.
+test "$(grep -c 'wrong time' callers.report)" -eq 6000
+to_merge='b12000 via [0-9]*'
+test "$(grep -c "^  b[0-9]* -> b[0-9]* at [0-9]*, $to_merge: .*can skip a device write$" callers.report)" -eq 5999
+grep -q "^  b11999 -> $to_merge, $to_merge: .*can skip a device write$" callers.report
 
 "$PROGRAM" list callers.hard > listed.s
 "$PROGRAM" assemble listed.s -o listed.img
