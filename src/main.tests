@@ -633,3 +633,28 @@ test "the report names two ways to one block, but not a way back to the same blo
     """
   with_tool(() => { expect_report(source, "--budget 8", expected) })
 }
+
+test "an option that's given twice is refused, and nothing is written" with scenarios {
+  repeats = [
+    ("--stray", "run heater -r 0 -r 0 --stray 6 9 --stray 1 3"),
+    ("--stray", "run heater --stray 6 9 -r 0 --stray 6 9"),
+    ("--steps", "run heater --steps 5 --steps=9"),
+    ("--steps", "run heater --steps 1000000 --steps 1000000"),
+    ("--budget", "harden heater -o one -b 4 --budget 16"),
+    ("--budget", "harden heater -b16 -o one -b 16"),
+    ("--out", "harden heater -o one --out two"),
+    ("--out", "harden --out=one heater --out one"),
+    ("--out", "assemble heater.s --out one -o two"),
+    ("--out", "assemble heater.s -o one -o one"),
+  ]
+
+  with_tool(() => {
+    assemble_heater()
+    for (option, command) in repeats {
+      ended = run_command(command)
+      expect ended.exit_code == 2 and ended.stdout == ""
+      expect ended.stderr.contains("{option} was given twice")
+      expect read_file_bytes("one") is none and read_file_bytes("two") is none
+    }
+  })
+}
