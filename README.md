@@ -19,7 +19,8 @@ the heater on and sends the temperature. In the second, the instruction at addre
 wrong jump to 11, and a check trips before the heater is touched.
 
 The exit code is 1 if a program is refused, 2 for a problem with the command line or a file, and 3 if
-a simulated run ends in a fault. A refused build writes nothing.
+a simulated run ends in a fault. A refused build writes nothing. Only `--reading` can be repeated: any
+other option that's given twice, even with the same value, is a problem with the command line.
 
 ## Handling a fault
 A fault stops the processor, which can leave a heater or a burn wire on for good. `onfault T` arms a

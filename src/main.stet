@@ -119,7 +119,7 @@ fn complain(exit_code: u8, message: Str) -> u8 {
 }
 
 fn main() -> u8 {
-  command = cli.read<Command>("astray") catch e { return cli.report(e) }
+  command = cli.read<Command>("astray", reject_repeats: true) catch e { return cli.report(e) }
   perform(command) catch e {
     match e {
       io.Error(problem) => complain(2, "{problem}")
