@@ -5,6 +5,11 @@ to be noticed. It gives each block (a straight run of code) a signature, keeps a
 matching it along legal routes, and spends a byte budget on checks of that register. Then it lists
 the wrong jumps that could still go unnoticed. An assembler and a simulator come with it.
 
+**Hardening guards against a jump that goes wrong once. Code memory needs its own protection,** such
+as error correction, because a bit that stays flipped there can get past every check. In the hardened
+[antenna example](#handling-a-fault), one flip turns `jmp 11` at address 31 into `jmp 15`. With
+`-r 165 -r 0 -r 1`, the burn wire then stays on for good, with no fault.
+
 ## Try it
 
     stet build -o tmp/astray

@@ -106,6 +106,24 @@ test "the example's handler turns the wire off, and starts again" with scenarios
   })
 }
 
+test "a bit that stays flipped leaves the wire on, as README.md warns" with scenarios {
+  with_tool(() => {
+    write_file("antenna.s", antenna)
+    expect run_command("assemble antenna.s -o antenna") == CommandResult {}
+    expect run_command("harden antenna -o hard").exit_code == 0
+
+    var code = isa.decode(read_file_bytes("hard") else panic("it was just written"))
+    expect code[31] == Instruction { op: :jmp, value: 11 }
+    code[31].value = 15
+    write_file("flipped", isa.encode(code))
+    expect run_command("run flipped -r 165 -r 0 -r 1 --steps 1000")
+      == CommandResult { stdout: "device 6 <- 1\nran out of steps at address 30\n" }
+
+    once = run_command("run hard -r 165 -r 0 -r 1 --stray 31 15")
+    expect once.stdout.contains("a check tripped at address 14, handled at 22\ndevice 6 <- 0\n")
+  })
+}
+
 const beacon: [u8] = embed "../examples/beacon.s"
 
 test "the example's handler sends its fault's number over the radio" with scenarios {
