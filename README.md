@@ -10,6 +10,10 @@ as error correction, because a bit that stays flipped there can get past every c
 [antenna example](#handling-a-fault), one flip turns `jmp 11` at address 31 into `jmp 15`. With
 `-r 165 -r 0 -r 1`, the burn wire then stays on for good, with no fault.
 
+**An upload must leave nothing of an older image in code memory,** so erase whatever the new image
+doesn't cover. Every build uses the same signatures, so a wrong jump into what's left of an older,
+longer image can pass that image's checks and fire a burn wire. The list of wrong jumps can't show this.
+
 ## Try it
 
     stet build -o tmp/astray

@@ -676,3 +676,18 @@ test "an option that's given twice is refused, and nothing is written" with scen
     }
   })
 }
+
+test "what's left of an older image passes its checks, as README.md warns" with scenarios {
+  fire = "read r1, 5\ncmpi r1, 165\njz fire\nhalt\nfire: set r0, 1\nwrite r0, 6\nhalt"
+  older = harden.harden(assembler.assemble(fire), 1000).code
+  newer = harden.harden(assembler.assemble("read r1, 4\nwrite r1, 3\nhalt"), 1000).code
+  with_tool(() => {
+    write_file("copied", isa.encode(newer + older[newer.size..]))
+    expect run_command("run copied -r 0 --stray 1 8")
+      == CommandResult { stdout: "device 6 <- 1\nhalted at address 13\n" }
+
+    write_file("erased", isa.encode(newer))
+    expect run_command("run erased -r 0 --stray 1 8")
+      == CommandResult { exit_code: 3, stdout: "left the image at address 8\n" }
+  })
+}
