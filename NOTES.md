@@ -1,11 +1,5 @@
 # Notes
 
-## Open questions
-- Is it all right to refuse a program that has an `onfault` and names r1 to r15? Its signature used to
-  go in r0, where a fault's number would now overwrite it and trip the handler's first check, against
-  rules 1 and 7. So `harden` refuses it, and the program has to do with one register fewer. The other
-  way is to clear r0 at the handler, but that breaks rule 8, and would hide any wrong jump to there.
-
 ## Rules that must always hold
 1. A legal path never trips a check.
 2. Every block has a different signature.
