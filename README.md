@@ -112,7 +112,7 @@ The list errs on the safe side: a wrong jump that returns may well be caught in 
 
 A jump to one of these is caught, but a `store` can run first, in that block or a later one. A handler
 keeps data memory, so the program can go on to act on the wrong word, and fire a burn wire. Only a
-program with an `onfault` gets these lines. An address that's on one of the lines above isn't named
+program with an `onfault` gets these lines. An address that's on another "any block" line isn't named
 again, though it may be able to store too.
 
     b8 -> b4 at 16, b6 at 23: the signature fits each place that this routine returns to
@@ -242,7 +242,8 @@ and the list warns of neither.
 - That the printed list is complete: that it shows each "any block" gap that was found, and each wrong
   jump between blocks that leaves the signature right. On the generated and the small programs,
   src/report.tests tries a jump from each instruction to every address. Each has to be caught, be in
-  the report's text, stay within its block or change nothing. The "wrong time" lines and the line for
-  zero have to be exact.
+  the report's text, stay within its block or change nothing. The "any block" lines, the "wrong time"
+  lines with each way of a branch, and the line for zero have to be exact.
 - That the simulator does what the table of instructions says, and that a save is all or nothing.
-- The order in which checks are bought, the assembler, what `run` prints, and the rest of the report.
+- The order in which checks are bought, the assembler, the options, what `run` prints, and the rest of
+  the report.

@@ -1,4 +1,5 @@
-// What it means for a run that an address has no "any block" line in the list of wrong jumps.
+// What it means for a run that an address has no "any block" line in the list of wrong jumps, or
+// only one for a store.
 part of guarantee
 
 // Runs hardened code on from a wrong jump, which may have left the machine in any state at all.
@@ -24,7 +25,7 @@ pub fn catches_unlisted_jump(
   var steps_left = code.size
   while steps_left > 0 {
     invariant meets_check(code, strayed.address, steps_left, may_store: true)
-    invariant has_wrong_signature(hardened, strayed)
+    invariant has_wrong_signature(hardened, strayed)  // So that check will trip.
 
     if code[strayed.address].op is :write | :halt | :ret { return false }
     event = step_astray(original, hardened, readings, edit strayed)
@@ -56,7 +57,7 @@ pub fn unlisted_jump_spares_memory(
   var steps_left = code.size
   while steps_left > 0 {
     invariant meets_check(code, strayed.address, steps_left, may_store: false)
-    invariant has_wrong_signature(hardened, strayed)
+    invariant has_wrong_signature(hardened, strayed)  // So that check will trip.
 
     event = step_astray(original, hardened, readings, edit strayed)
     if strayed.state.memory != memory_before { return false }
