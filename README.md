@@ -110,10 +110,10 @@ The list errs on the safe side: a wrong jump that returns may well be caught in 
 
     any block -> b1 at 8-10: can store to memory before a check
 
-A jump to one of these is caught, but a `store` can run first, in that block or a later one. A handler
-keeps data memory, so the program can go on to act on the wrong word, and fire a burn wire. Only a
-program with an `onfault` gets these lines. An address that's on another "any block" line isn't named
-again, though it may be able to store too.
+A jump to one of these meets a check, but a `store` can run first, in that block or a later one. A
+handler keeps data memory, so the program can go on to act on the wrong word, and fire a burn wire.
+Only a program with an `onfault` gets these lines. An address that's on another "any block" line isn't
+named again, though it may be able to store too.
 
     b8 -> b4 at 16, b6 at 23: the signature fits each place that this routine returns to
 
@@ -224,7 +224,8 @@ After a wrong jump (src/gap_guarantee.stet and src/fault_guarantee.stet):
   same memory and the fault's number in r0. It trips no check unless another jump goes wrong.
 
 Catching a wrong jump doesn't undo it. Before the fault it can read a device or arm another handler,
-and the list warns of neither.
+and the list warns of neither. From a listed address it may also store, and the handler gets that
+memory as it was left.
 
 **Also proved:**
 - In any program, and whatever the machine held, each handled fault leaves the number that the table
