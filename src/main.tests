@@ -691,3 +691,82 @@ test "what's left of an older image passes its checks, as README.md warns" with 
       == CommandResult { exit_code: 3, stdout: "left the image at address 8\n" }
   })
 }
+
+test "a program with no gaps is hardened and listed, but not hardened again" with scenarios {
+  expected = """
+    1 block, with the signature in r14.
+    The image grew from 8 to 20 bytes.
+    Updates take 4, adjustments 4 and checks 4.
+
+    block  signature  was at  is at  writes  checks
+    b0         40503  0-1     0-4         0       1
+
+    Wrong jumps between blocks that could go unnoticed:
+      none
+    Signatures also miss a jump within a block, even one that skips a write or takes a branch's other way.
+
+    """
+  listing = """
+    xori r14, 40503   ; 0
+    read r15, 1       ; 1
+    check r14, 40503  ; 2
+    xori r14, 40503   ; 3
+    jmp 0             ; 4
+
+    """
+  with_tool(() => {
+    expect_report("wait: read r15, 1\njmp wait\n", "", expected)
+    expect run_command("list hard") == CommandResult { stdout: listing }
+    expect run_command("harden hard -o again") == refusal(1, "the image has checks in it already")
+  })
+}
+
+test "a handler that counts on r0 being zero writes its fault's number to the wire" with scenarios {
+  source = """
+    onfault safe
+    read r1, 5
+    load r2, r1
+    jmp wait
+    wait: jz 0
+    safe: write r0, 6
+    halt
+    """
+  expected = """
+    3 blocks, with the signature in r15.
+    The image grew from 28 to 68 bytes.
+    Updates take 12, adjustments 12 and checks 16.
+    Faults are handled by b2 at 10.
+
+    block  signature  was at  is at       writes  checks
+    b0         40503  0-3     0-5              0       1
+    b1         15470  4       6-9, 15-16       0       1
+    b2         55973  5-6     10-14            1       2
+
+    Wrong jumps between blocks that could go unnoticed:
+      any block -> b2 at 12: can write to a device before a check
+      any block -> b2 at 14: can halt before a check
+      b0 -> b1 at 6: the signature fits this route even at the wrong time
+      b1 -> b2 via 9, b0 via 15: the signature fits this route even at the wrong time
+      b1 -> b0 at 0, b2 at 10: the signature fits each place that a reset or a fault leads to
+    Signatures also miss a jump within a block, even one that skips a write or takes a branch's other way.
+
+    """
+  fired = """
+    reached outside data memory at address 3, handled at 10
+    device 6 <- 3
+    the stray jump never happened
+    halted at address 14
+
+    """
+  with_tool(() => {
+    expect_report(source, "", expected)
+    expect run_command("run hard -r 2000 --stray 4 0") == CommandResult { stdout: fired }
+  })
+}
+
+test "assemble names the line of a misspelled label, and counts comments" with scenarios {
+  with_tool(() => {
+    write_file("typo.s", "; waits for a command\nwait: read r1, 5\njmp wiat\n")
+    expect run_command("assemble typo.s -o typo") == refusal(1, "line 3: there's no such label")
+  })
+}
