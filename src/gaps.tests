@@ -3,6 +3,7 @@ import ./blocks
 import ./checks
 import ./harden { harden }
 import ./harmless { changes_nothing }
+import ./lookalikes { lookalikes }
 import ./machine { Machine }
 import ./samples
 
@@ -38,24 +39,6 @@ test "a store counts in a later block, and gives way to every other gap" {
     == "xori:stores onfault:stores call:stores xori:caught check:caught halt:halts xori:stores store:stores check:caught xori:returns ret:returns"
   expect escapes_in("onfault 0\nstore r0, r1\njmp 0", 0)
     == "xori:loops onfault:loops store:loops xori:loops jmp:loops"
-}
-
-test "calls, returns and a branch's ways have lookalikes" {
-  expect lookalikes(harden(assemble("jz 3\njc 3\njmp 0\nhalt"), 0)) == [
-    Lookalike { likeness: :own_route, from: [0], to: [2, 9] },
-    Lookalike { likeness: :own_route, from: [1], to: [4, 11] },
-  ]
-
-  expect lookalikes(harden(assemble("call 0\nhalt"), 0)).is_empty()
-  expect lookalikes(harden(assemble("call f\nhalt\nf: ret"), 0)) == [
-    Lookalike { likeness: :same_callee, from: [0], to: [4] },
-    Lookalike { likeness: :same_return, from: [2], to: [2] },
-  ]
-
-  expect lookalikes(harden(assemble("call f\ncall f\nhalt\nf: ret"), 0)) == [
-    Lookalike { likeness: :same_callee, from: [0, 1], to: [2, 5, 8] },
-    Lookalike { likeness: :same_return, from: [3], to: [3, 6] },
-  ]
 }
 
 // Runs the machine, and returns false if it writes, halts or keeps going with no fault.

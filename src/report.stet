@@ -1,7 +1,8 @@
 // Says what hardening did, for a person to read.
 import unicode
-import ./gaps { Escape, Likeness }
+import ./gaps { Escape }
 import ./isa { instruction_bytes }
+import ./lookalikes { Likeness, lookalikes }
 import ./weave { Hardened, Role }
 
 pub fn report(hardened: Hardened) -> Text {
@@ -98,7 +99,7 @@ fn gap_list(hardened: Hardened) -> Text {
     )
   }
 
-  for group in gaps.lookalikes(hardened) {
+  for group in lookalikes(hardened) {
     from = group.from.map(block => "b{block}").join(", ")
     to = group.to.map(address => landing_text(hardened, group.likeness, address)).join(", ")
     lines.add("  {from} -> {to}: {group.likeness.description}\n")
