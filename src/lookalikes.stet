@@ -15,45 +15,80 @@ pub table Likeness     | description: Str {
 pub data Lookalike { likeness: Likeness, from: List<Size>, to: List<Size> }
 
 pub fn lookalikes(hardened: Hardened) -> List<Lookalike> {
-  routine_lookalikes(hardened) + mistimed_routes(hardened) + zero_lookalikes(hardened)
+  uses = uses_by_value(hardened)
+  routine_lookalikes(hardened, uses) + mistimed_routes(hardened) + zero_lookalikes(hardened, uses)
+}
+
+// Where one value of the signature register comes from, and where it's right. Each list is in
+// ascending order.
+data Uses {
+  left_by: List<Size> = [],       // the blocks whose update or adjustment leaves it
+  entrances: List<Size> = [],     // the updates that take it, and each `jmp` or `call` on the way
+  return_sites: List<Size> = [],  // the places that a `ret` brings it to
+  is_passed_by_call: Bool = false,
+}
+
+// The values are in the order that the code first leaves them, which the routines' lines follow.
+fn uses_by_value(hardened: Hardened) -> Map<u16, Uses> {
+  var by_value = Map<u16, Uses>()
+  for address, note in hardened.notes {
+    if note.role is :update | :adjustment {
+      left = note.expected ^ hardened.code[address].value
+      by_value.get_or_insert(left, Uses {}).left_by.push(note.block)
+    }
+  }
+
+  // A block can leave a value twice, since its detour comes after the last block.
+  for _, edit uses in by_value {
+    uses.left_by.sort()
+    uses.left_by.dedup()
+  }
+
+  for address, note in hardened.notes {
+    op = hardened.code[address].op
+    if note.role == :update or op is :call | :jmp {
+      by_value.get_or_insert(note.expected, Uses {}).entrances.push(address)
+    }
+
+    if op == :call {
+      by_value.get_or_insert(note.expected, Uses {}).is_passed_by_call = true
+      returned = hardened.notes[address + 1].expected
+      by_value.get_or_insert(returned, Uses {}).return_sites.push(address + 1)
+    }
+  }
+
+  by_value
 }
 
 // A call or a return changes the stack, so a jump can't stand in for one, and every place where
 // their values are right is a wrong one to land.
-fn routine_lookalikes(hardened: Hardened) -> List<Lookalike> {
-  var sources = Map<u16, Set<Size>>()
-  var entrances = Map<u16, List<Size>>()
-  var returns = Map<u16, List<Size>>()
-  var passed_by_calls = Set<u16>()
-  for address, note in hardened.notes {
-    instruction = hardened.code[address]
-    if note.role is :update | :adjustment {
-      sources.get_or_insert(note.expected ^ instruction.value, Set()).add(note.block)
-    }
-
-    if note.role == :update or instruction.op is :call | :jmp {
-      entrances.get_or_insert(note.expected, []).push(address)
-    }
-
-    if instruction.op == :call {
-      passed_by_calls.add(note.expected)
-      returns.get_or_insert(hardened.notes[address + 1].expected, []).push(address + 1)
-    }
-  }
-
+fn routine_lookalikes(hardened: Hardened, by_value: Map<u16, Uses>) -> List<Lookalike> {
   var found = List<Lookalike>()
-  for value, blocks in sources {
-    from = blocks.keys().sorted()
-    if passed_by_calls.has(value) and entrances.get(value) is some(places) {
-      // A lone block's jump to its own call isn't between blocks.
-      to = places.filter(address => from != [hardened.notes[address].block])
-      if not to.is_empty() { found.push(Lookalike { likeness: :same_callee, from, to }) }
+  for _, uses in by_value {
+    if uses.is_passed_by_call { found.append(to_entrances(hardened, :same_callee, uses)) }
+    if not uses.left_by.is_empty() and not uses.return_sites.is_empty() {
+      found.push(Lookalike { likeness: :same_return, from: uses.left_by, to: uses.return_sites })
     }
-
-    if returns.get(value) is some(to) { found.push(Lookalike { likeness: :same_return, from, to }) }
   }
 
   found
+}
+
+// Zero is right at the first block and at every handler, so a block that adjusts to zero for one of
+// them can stray to another. With only the first block, it's a merge like any other.
+fn zero_lookalikes(hardened: Hardened, by_value: Map<u16, Uses>) -> List<Lookalike> {
+  if hardened.handlers().all(address => address == 0) { return [] }
+
+  zero = by_value.get(0) else panic("the first block takes zero")
+  to_entrances(hardened, :same_zero, zero)
+}
+
+// The jumps from the blocks that leave a value to its entrances, as one lookalike if there are any.
+fn to_entrances(hardened: Hardened, likeness: Likeness, uses: Uses) -> List<Lookalike> {
+  // If just one block leaves the value, a jump to its own `call` or `jmp` isn't between blocks.
+  to = uses.entrances.filter(address => uses.left_by != [hardened.notes[address].block])
+  if uses.left_by.is_empty() or to.is_empty() { return [] }
+  [Lookalike { likeness, from: uses.left_by, to }]
 }
 
 // A route with no adjustment brings the block's own signature, so that's right at its far end from
@@ -85,23 +120,4 @@ fn mistimed_routes(hardened: Hardened) -> List<Lookalike> {
   }
 
   found
-}
-
-// Zero is right at the first block and at every handler, so a block that adjusts to zero for one of
-// them can stray to another. With only the first block, it's a merge like any other.
-fn zero_lookalikes(hardened: Hardened) -> List<Lookalike> {
-  if hardened.handlers().all(address => address == 0) { return [] }
-
-  var blocks = Set<Size>(), places = List<Size>()
-  for address, note in hardened.notes {
-    if note.expected == 0 { places.push(address) }
-    if note.role == :adjustment and (note.expected ^ hardened.code[address].value) == 0 {
-      blocks.add(note.block)
-    }
-  }
-
-  if blocks.is_empty() { return [] }
-  from = blocks.keys().sorted()
-  to = places.filter(address => from != [hardened.notes[address].block])
-  [Lookalike { likeness: :same_zero, from, to }]
 }
