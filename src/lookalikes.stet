@@ -1,7 +1,6 @@
 // Finds the wrong jumps between blocks that leave the signature right, so that no check can see
 // them.
-import ./isa { Op }
-import ./weave { Hardened }
+import ./weave { Extent, Hardened }
 
 pub table Likeness     | description: Str {
   same_callee          | "the signature fits each way into this routine"
@@ -91,33 +90,44 @@ fn to_entrances(hardened: Hardened, likeness: Likeness, uses: Uses) -> List<Look
   [Lookalike { likeness, from: uses.left_by, to }]
 }
 
-// A route with no adjustment brings the block's own signature, so that's right at its far end from
-// the moment that the block's update has run. It's just as right at an adjustment, and one that
-// comes after a branch begins a way to another block. A jump to any other adjustment is within the
-// block, and after one there's nothing left to skip but a `jmp`, or a `call`, which its routine's
-// line covers.
+// A block's own signature is right at the start of its routes from the moment that its update has
+// run, so a jump there can skip the rest of the block, or take the other way of its branch.
 fn mistimed_routes(hardened: Hardened) -> List<Lookalike> {
-  var entrances = Map<u16, List<Size>>()
-  var own_ops = List.filled(hardened.signatures.size, List<Op>())
-  for address, note in hardened.notes {
-    follows_branch = own_ops[note.block].last() is some(op) and op.flow == :branches
-    if note.role == :update or (note.role == :adjustment and follows_branch) {
-      entrances.get_or_insert(note.expected, []).push(address)
-    }
-
-    if note.role == :original { own_ops[note.block].push(hardened.code[address].op) }
-  }
-
   var found = List<Lookalike>()
-  for block, ops in own_ops {
-    // Skipping a lone `jmp` changes nothing, and a routine's line gives the route of a `call`.
-    if ops == [Op.jmp] or ops.has(:call) { continue }
+  for block, extent in hardened.extents {
+    to = route_starts(hardened, extent).filter(start => hardened.block_reached(start) != block)
+    if to.is_empty() { continue }
 
-    places = entrances.get(hardened.signatures[block]) else continue
-    to = places.filter(address => hardened.block_reached(address) != block)
-    likeness: Likeness = if ops.has(:write) { :own_route_past_write } else { :own_route }
-    if not to.is_empty() { found.push(Lookalike { likeness, from: [block], to }) }
+    writes = hardened.code[extent.top..=extent.last].any(instruction => instruction.op == :write)
+    likeness: Likeness = if writes { :own_route_past_write } else { :own_route }
+    found.push(Lookalike { likeness, from: [block], to })
   }
 
   found
+}
+
+// The addresses, in ascending order, that a block's routes bring its own signature to, and where
+// arriving at the wrong time could change what the program does.
+//
+// A block with one way out adjusts last if that leads to a merge. A jump to the adjustment is
+// within the block, and after it there's nothing left to skip but a `jmp`.
+fn route_starts(hardened: Hardened, extent: Extent) -> List<Size> {
+  Extent { top, last } = extent
+  exit = hardened.code[last]
+  next = last + 1
+  match exit.op.flow {
+    :branches => [min(next, exit.value), max(next, exit.value)]
+    :continues => if is_adjustment(hardened, next) { [] } else { [next] }
+    :jumps => {
+      // Skipping it is harmless.
+      is_lone = hardened.notes[top].origin == hardened.notes[last].origin
+      if is_lone or is_adjustment(hardened, last - 1) { [] } else { [exit.value] }
+    }
+    :calls | :returns => []  // Their routine's lines give these.
+    :halts => []
+  }
+}
+
+fn is_adjustment(hardened: Hardened, address: Size) -> Bool {
+  hardened.notes[address].role == :adjustment
 }

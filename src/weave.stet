@@ -28,11 +28,15 @@ pub data Note {
   stage: Stage,
 }
 
+// The addresses of a block's update and of its last original instruction.
+pub data Extent { top: Size, last: Size }
+
 pub data Hardened {
   code: List<Instruction>,
   notes: List<Note>,  // one for each instruction
   register: Register,
   signatures: List<u16>,  // one for each block
+  extents: List<Extent>,  // one for each block
   block_of: List<Size>,   // the block of each original instruction
 }
 
@@ -64,6 +68,7 @@ type Weaver {
   signatures: List<Signature>,
   code: List<Instruction> = [],
   notes: List<Note> = [],
+  extents: List<Extent> = [],
   links: List<Link> = [],
 
   // These say where the next instruction stands, and go into its note.
@@ -85,9 +90,8 @@ pub fn weave(
   has_check: [Bool],
 ) -> Hardened {
   var weaver = Weaver { register, signatures: signatures.assign(blocks) }
-  var starts = List<Size>(), block_of = List<Size>()
+  var block_of = List<Size>()
   for index, block in blocks {
-    starts.push(weaver.code.size)
     block_of.grow_to(block.end, index)
     weaver.add_block(index, block, code, has_check)
   }
@@ -95,15 +99,15 @@ pub fn weave(
   for link in replace(edit weaver.links, []) {
     is_branch = weaver.code[link.address].op.flow == :branches
     if is_branch and blocks[link.target].is_merge() {
-      weaver.add_detour(link, blocks[link.target].start, starts[link.target])
+      weaver.add_detour(link, blocks[link.target].start, weaver.extents[link.target].top)
     } else {
-      weaver.code[link.address].value = u16(starts[link.target])
+      weaver.code[link.address].value = u16(weaver.extents[link.target].top)
     }
   }
 
   for edit instruction in weaver.code {
     if instruction.op != :onfault { continue }
-    instruction.value = u16(starts[starting_at(blocks, instruction.value)])
+    instruction.value = u16(weaver.extents[starting_at(blocks, instruction.value)].top)
   }
 
   inside = weaver.signatures.map(signature => signature.inside)
@@ -112,12 +116,14 @@ pub fn weave(
     notes: take weaver.notes,
     register,
     signatures: inside,
+    extents: take weaver.extents,
     block_of,
   }
 }
 
 fn Weaver.add_block(edit self, index: Size, block: Block, code: [Instruction], has_check: [Bool]) {
   signature = @signatures[index]
+  top = @code.size
   @block = index
   @origin = block.start
   @expected = signature.arriving
@@ -138,6 +144,7 @@ fn Weaver.add_block(edit self, index: Size, block: Block, code: [Instruction], h
     @origin = address + 1
   }
 
+  @extents.push(Extent { top, last: @code.size - 1 })
   @stage = :entering
   if block.next is some(next) { @adjust_to(@signatures[next].arriving) }
 }
