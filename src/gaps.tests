@@ -75,7 +75,9 @@ test "every wrong jump that a simulation misses is on the list" (seed: Int, spar
     for to, note in hardened.notes {
       // A jump that can only store has to end in a fault too.
       is_listed = (exposed[to] is some(escape) and escape != :stores)
-        or alike.any(group => group.from.has(from) and group.to.has(to))
+        or alike.any(
+          group => group.from.has(from) and (group.to.has(:at(to)) or group.to.has(:via(to)))
+        )
       if is_listed or note.block == from { continue }
 
       fits = machine.state.registers[hardened.register] == note.expected

@@ -2,16 +2,29 @@
 // them.
 import ./weave { Extent, Hardened }
 
-pub table Likeness     | description: Str {
-  same_callee          | "the signature fits each way into this routine"
-  same_return          | "the signature fits each place that this routine returns to"
-  own_route            | "the signature fits this route even at the wrong time"
-  own_route_past_write | "the signature fits this route even at the wrong time, which can skip a device write"
-  same_zero            | "the signature fits each place that a reset or a fault leads to"
+pub type Likeness = same_callee | same_return | own_route(can_skip_write: Bool) | same_zero
+
+Likeness is Shown {
+  fn text(self) -> Text {
+    match self {
+      :same_callee => "the signature fits each way into this routine"
+      :same_return => "the signature fits each place that this routine returns to"
+      :own_route(can_skip_write) => {
+        ending = if can_skip_write { ", which can skip a device write" } else { "" }
+        "the signature fits this route even at the wrong time{ending}"
+      }
+      :same_zero => "the signature fits each place that a reset or a fault leads to"
+    }
+  }
 }
 
-// The signature that any of these blocks leaves is right at each of these addresses.
-pub data Lookalike { likeness: Likeness, from: List<Size>, to: List<Size> }
+// The address that a wrong jump goes to.
+pub type Landing =
+  | at(Size)   // a place in the block that holds it
+  | via(Size)  // the adjustment that begins a branch's way to another block
+
+// The signature that any of these blocks leaves is right at each of these landings.
+pub data Lookalike { likeness: Likeness, from: List<Size>, to: List<Landing> }
 
 pub fn lookalikes(hardened: Hardened) -> List<Lookalike> {
   uses = uses_by_value(hardened)
@@ -65,9 +78,11 @@ fn routine_lookalikes(hardened: Hardened, by_value: Map<u16, Uses>) -> List<Look
   var found = List<Lookalike>()
   for _, uses in by_value {
     if uses.is_passed_by_call { found.append(to_entrances(hardened, :same_callee, uses)) }
-    if not uses.left_by.is_empty() and not uses.return_sites.is_empty() {
-      found.push(Lookalike { likeness: :same_return, from: uses.left_by, to: uses.return_sites })
-    }
+
+    // A routine with no `ret` has places to return to, but no block that leaves their value.
+    if uses.left_by.is_empty() or uses.return_sites.is_empty() { continue }
+    to = uses.return_sites.map(address => Landing.at(address))
+    found.push(Lookalike { likeness: :same_return, from: uses.left_by, to })
   }
 
   found
@@ -85,9 +100,9 @@ fn zero_lookalikes(hardened: Hardened, by_value: Map<u16, Uses>) -> List<Lookali
 // The jumps from the blocks that leave a value to its entrances, as one lookalike if there are any.
 fn to_entrances(hardened: Hardened, likeness: Likeness, uses: Uses) -> List<Lookalike> {
   // If just one block leaves the value, a jump to its own `call` or `jmp` isn't between blocks.
-  to = uses.entrances.filter(address => uses.left_by != [hardened.notes[address].block])
-  if uses.left_by.is_empty() or to.is_empty() { return [] }
-  [Lookalike { likeness, from: uses.left_by, to }]
+  places = uses.entrances.filter(address => uses.left_by != [hardened.notes[address].block])
+  if uses.left_by.is_empty() or places.is_empty() { return [] }
+  [Lookalike { likeness, from: uses.left_by, to: places.map(address => Landing.at(address)) }]
 }
 
 // A block's own signature is right at the start of its routes from the moment that its update has
@@ -95,12 +110,17 @@ fn to_entrances(hardened: Hardened, likeness: Likeness, uses: Uses) -> List<Look
 fn mistimed_routes(hardened: Hardened) -> List<Lookalike> {
   var found = List<Lookalike>()
   for block, extent in hardened.extents {
-    to = route_starts(hardened, extent).filter(start => hardened.block_reached(start) != block)
-    if to.is_empty() { continue }
+    starts = route_starts(hardened, extent).filter(start => hardened.block_reached(start) != block)
+    if starts.is_empty() { continue }
+
+    to = starts.map(start => if is_adjustment(hardened, start) {
+      Landing.via(start)
+    } else {
+      :at(start)
+    })
 
     writes = hardened.code[extent.top..=extent.last].any(instruction => instruction.op == :write)
-    likeness: Likeness = if writes { :own_route_past_write } else { :own_route }
-    found.push(Lookalike { likeness, from: [block], to })
+    found.push(Lookalike { likeness: :own_route(writes), from: [block], to })
   }
 
   found

@@ -2,7 +2,7 @@
 import unicode
 import ./gaps { Escape }
 import ./isa { instruction_bytes }
-import ./lookalikes { Likeness, lookalikes }
+import ./lookalikes { Landing, lookalikes }
 import ./weave { Hardened, Role }
 
 pub fn report(hardened: Hardened) -> Text {
@@ -101,21 +101,18 @@ fn gap_list(hardened: Hardened) -> Text {
 
   for group in lookalikes(hardened) {
     from = group.from.map(block => "b{block}").join(", ")
-    to = group.to.map(address => landing_text(hardened, group.likeness, address)).join(", ")
-    lines.add("  {from} -> {to}: {group.likeness.description}\n")
+    to = group.to.map(landing => landing_text(hardened, landing)).join(", ")
+    lines.add("  {from} -> {to}: {group.likeness}\n")
   }
 
   if lines.is_empty() { lines = "  none\n" }
   "Wrong jumps between blocks that could go unnoticed:\n{lines}{blind_spots}\n"
 }
 
-// A route that begins with an adjustment is named by the block that it leads to.
-fn landing_text(hardened: Hardened, likeness: Likeness, address: Size) -> Text {
-  is_route = likeness is :own_route | :own_route_past_write
-  if is_route and hardened.notes[address].role == :adjustment {
-    "b{hardened.block_reached(address)} via {address}"
-  } else {
-    place_text(hardened, address)
+fn landing_text(hardened: Hardened, landing: Landing) -> Text {
+  match landing {
+    :at(address) => place_text(hardened, address)
+    :via(address) => "b{hardened.block_reached(address)} via {address}"
   }
 }
 
