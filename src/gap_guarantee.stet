@@ -19,7 +19,7 @@ pub fn catches_unlisted_jump(
     return strayed.step(code, readings) is :stopped(:outside_image) | :handled(:outside_image)
   }
 
-  if escapes(hardened)[strayed.address] is some(escape) and escape != :stores { return true }
+  if find_gaps(hardened)[strayed.address] is some(:escapes(_)) { return true }
   if not has_wrong_signature(hardened, strayed) { return true }
 
   var steps_left = code.size
@@ -51,7 +51,7 @@ pub fn unlisted_jump_spares_memory(
   code = hardened.code
   if not code.any(instruction => instruction.op == :onfault) { return true }
   if not has_wrong_signature(hardened, strayed) { return true }
-  if escapes(hardened)[strayed.address] is not none { return true }
+  if find_gaps(hardened)[strayed.address] is not none { return true }
 
   memory_before = strayed.state.memory
   var steps_left = code.size

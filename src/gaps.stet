@@ -4,24 +4,32 @@ import graph { Graph }
 import ./isa { Instruction }
 import ./weave { Hardened }
 
-// What can happen before a check, with the worst first. A return counts because a wrong jump can
-// leave any address on top of the stack, so nothing is known about where it leads. A store only
-// counts in a program with a handler, which gets memory as the wrong jump left it.
+// What a wrong jump can do without being caught, with the worst first. A return counts because a
+// wrong jump can leave any address on top of the stack, so nothing is known about where it leads.
 pub table Escape | description: Str {
   writes         | "write to a device"
   halts          | "halt"
   returns        | "return"
   loops          | "loop forever"
-  stores         | "store to memory"
 }
 
-// Says for each address what could follow a wrong jump to it. None means that every route from
-// there meets a check first, and that check trips, since updates never put a wrong signature right.
-// That's true of `:stores` as well, but by then memory may have changed.
-pub fn escapes(hardened: Hardened) -> List<Escape?> {
+// A store only counts in a program with a handler, which gets memory as the wrong jump left it.
+pub type Gap = escapes(Escape) | caught_after_store
+
+pub fn Gap.description(self) -> Str {
+  match self {
+    :escapes(escape) => escape.description
+    :caught_after_store => "store to memory"
+  }
+}
+
+// Says for each address what could follow a wrong jump to it. Unless the jump escapes, every route
+// from there meets a check first, and that check trips, since updates never put a wrong signature
+// right.
+pub fn find_gaps(hardened: Hardened) -> List<Gap?> {
   claim result.size == hardened.code.size
   claim every address in 0..result.size {
-    if result[address] is none | some(:stores) {
+    if result[address] is not some(:escapes(_)) {
       meets_check(hardened.code, address, hardened.code.size, may_store: true)
     }
   }
@@ -49,12 +57,16 @@ pub fn escapes(hardened: Hardened) -> List<Escape?> {
   can_return = routes.ancestors(code.map(instruction => instruction.op == :ret))
   List.filled_by(code.size, address => {
     if is_caught[address] {
-      return if has_handler and not is_caught_before_store[address] { :stores } else { none }
+      return if has_handler and not is_caught_before_store[address] {
+        :caught_after_store
+      } else {
+        none
+      }
     }
 
-    if can_write[address] { return :writes }
-    if can_halt[address] { return :halts }
-    if can_return[address] { :returns } else { :loops }
+    if can_write[address] { return :escapes(:writes) }
+    if can_halt[address] { return :escapes(:halts) }
+    if can_return[address] { :escapes(:returns) } else { :escapes(:loops) }
   })
 }
 

@@ -8,36 +8,42 @@ import ./machine { Machine }
 import ./samples
 
 // Pairs each instruction of the hardened program with what could follow a wrong jump to it.
-fn escapes_in(source: Str, budget: Size) -> Text {
+fn gaps_in(source: Str, budget: Size) -> Text {
   hardened = harden(assemble(source), budget)
   var words = List<Text>()
-  for address, escape in escapes(hardened) {
-    words.push("{hardened.code[address].op.name}:{escape?.name else "caught"}")
+  for address, gap in find_gaps(hardened) {
+    word = match gap {
+      none => "caught"
+      some(:caught_after_store) => "stores"
+      some(:escapes(escape)) => escape.name
+    }
+
+    words.push("{hardened.code[address].op.name}:{word}")
   }
 
   words.join(" ")
 }
 
 test "a check closes the gaps before it" {
-  expect escapes_in("write r0, 0\nhalt", 4) == "xori:caught check:caught write:writes halt:halts"
-  expect escapes_in("jmp 0", 0) == "xori:loops xori:loops jmp:loops"
-  expect escapes_in("jmp 0", 4) == "xori:caught check:caught xori:caught jmp:caught"
-  expect escapes_in("call f\nhalt\nf: ret", 0)
+  expect gaps_in("write r0, 0\nhalt", 4) == "xori:caught check:caught write:writes halt:halts"
+  expect gaps_in("jmp 0", 0) == "xori:loops xori:loops jmp:loops"
+  expect gaps_in("jmp 0", 4) == "xori:caught check:caught xori:caught jmp:caught"
+  expect gaps_in("call f\nhalt\nf: ret", 0)
     == "xori:returns call:returns xori:halts halt:halts xori:returns xori:returns ret:returns"
-  expect escapes_in("call f\nhalt\nf: ret", 8)
+  expect gaps_in("call f\nhalt\nf: ret", 8)
     == "xori:caught call:caught xori:caught check:caught halt:halts xori:caught check:caught xori:returns ret:returns"
 }
 
 test "a store is a gap only in a program with an onfault, even one that's never reached" {
-  expect escapes_in("store r0, r1\nhalt", 4) == "xori:caught store:caught check:caught halt:halts"
-  expect escapes_in("store r0, r1\nhalt\nend: onfault end\nhalt", 8)
+  expect gaps_in("store r0, r1\nhalt", 4) == "xori:caught store:caught check:caught halt:halts"
+  expect gaps_in("store r0, r1\nhalt\nend: onfault end\nhalt", 8)
     == "xori:stores store:stores check:caught halt:halts xori:caught onfault:caught check:caught halt:halts"
 }
 
 test "a store counts in a later block, and gives way to every other gap" {
-  expect escapes_in("onfault 0\ncall f\nhalt\nf: store r0, r1\nret", 8)
+  expect gaps_in("onfault 0\ncall f\nhalt\nf: store r0, r1\nret", 8)
     == "xori:stores onfault:stores call:stores xori:caught check:caught halt:halts xori:stores store:stores check:caught xori:returns ret:returns"
-  expect escapes_in("onfault 0\nstore r0, r1\njmp 0", 0)
+  expect gaps_in("onfault 0\nstore r0, r1\njmp 0", 0)
     == "xori:loops onfault:loops store:loops xori:loops jmp:loops"
 }
 
@@ -60,7 +66,7 @@ test "every wrong jump that a simulation misses is on the list" (seed: Int, spar
   code = samples.program(seed)
   required = checks.wishlist(code, blocks.split(code)).required
   hardened = harden(code, 4 * (required + spare_checks % 16))
-  exposed = escapes(hardened)
+  gaps = find_gaps(hardened)
   alike = lookalikes(hardened)
   readings = List.filled_by(1000, at => samples.readings[at % samples.readings.size])
 
@@ -73,8 +79,7 @@ test "every wrong jump that a simulation misses is on the list" (seed: Int, spar
     if event is :handled(_) { continue }  // A wrong start at a handler isn't a wrong jump.
 
     for to, note in hardened.notes {
-      // A jump that can only store has to end in a fault too.
-      is_listed = (exposed[to] is some(escape) and escape != :stores)
+      is_listed = gaps[to] is some(:escapes(_))
         or alike.any(
           group => group.from.has(from) and (group.to.has(:at(to)) or group.to.has(:via(to)))
         )

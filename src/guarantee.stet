@@ -4,7 +4,7 @@ part block_guarantee, fault_guarantee, gap_guarantee
 
 import ./audit { is_faithful, leads_on }
 import ./block_audit { numbers_the_blocks, signs_every_block, starts_block }
-import ./gaps { escapes, meets_check }
+import ./gaps { find_gaps, meets_check }
 import ./harden { harden }
 import ./isa { Instruction, Register }
 import ./machine { Machine, State }

@@ -1,6 +1,6 @@
 // Says what hardening did, for a person to read.
 import unicode
-import ./gaps { Escape }
+import ./gaps { Gap, find_gaps }
 import ./isa { instruction_bytes }
 import ./lookalikes { Landing, lookalikes }
 import ./weave { Hardened, Role }
@@ -86,16 +86,16 @@ fn block_table(hardened: Hardened) -> Text {
 }
 
 fn gap_list(hardened: Hardened) -> Text {
-  var exposed = Map<(Size, Escape), List<Span>>()
-  for address, found in gaps.escapes(hardened) {
-    escape = found else continue
-    extend_spans(edit exposed.get_or_insert((hardened.notes[address].block, escape), []), address)
+  var exposed = Map<(Size, Gap), List<Span>>()
+  for address, found in find_gaps(hardened) {
+    gap = found else continue
+    extend_spans(edit exposed.get_or_insert((hardened.notes[address].block, gap), []), address)
   }
 
   var lines = ""
-  for (block, escape), spans in exposed {
+  for (block, gap), spans in exposed {
     lines.add(
-      "  any block -> b{block} at {spans_text(spans)}: can {escape.description} before a check\n"
+      "  any block -> b{block} at {spans_text(spans)}: can {gap.description()} before a check\n"
     )
   }
 
