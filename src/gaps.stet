@@ -50,23 +50,19 @@ pub fn find_gaps(hardened: Hardened) -> List<Gap?> {
 
   order = routes.postorder(List.filled_by(code.size, address => address))
   has_handler = code.any(instruction => instruction.op == :onfault)
-  is_caught = find_caught(code, order, may_store: true)
-  is_caught_before_store = find_caught(code, order, may_store: false)
+  catches = find_catches(code, order)
   can_write = routes.ancestors(code.map(instruction => instruction.op == :write))
   can_halt = routes.ancestors(code.map(instruction => instruction.op == :halt))
   can_return = routes.ancestors(code.map(instruction => instruction.op == :ret))
   List.filled_by(code.size, address => {
-    if is_caught[address] {
-      return if has_handler and not is_caught_before_store[address] {
-        :caught_after_store
-      } else {
-        none
-      }
+    match catches[address] {
+      :before_any_store => none
+      :after_store => if has_handler { :caught_after_store } else { none }
+      :unsure if can_write[address] => :escapes(:writes)
+      :unsure if can_halt[address] => :escapes(:halts)
+      :unsure if can_return[address] => :escapes(:returns)
+      :unsure => :escapes(:loops)
     }
-
-    if can_write[address] { return :escapes(:writes) }
-    if can_halt[address] { return :escapes(:halts) }
-    if can_return[address] { :escapes(:returns) } else { :escapes(:loops) }
   })
 }
 
@@ -85,38 +81,47 @@ pub spec fn meets_check(code: [Instruction], address: Int, steps: Int, may_store
       and (op is :jmp | :call or meets_check(code, address + 1, steps - 1, may_store)))
 }
 
+// How soon a wrong jump is caught on its worst route, with the worst first.
+type Catch = unsure | after_store | before_any_store
+
+fn worse(one: Catch, other: Catch) -> Catch {
+  if Int(one) < Int(other) { one } else { other }
+}
+
+spec fn is_caught_as(caught: Catch, code: [Instruction], address: Int, steps: Int) -> Bool {
+  (caught == :unsure or meets_check(code, address, steps, may_store: true))
+    and (caught != :before_any_store or meets_check(code, address, steps, may_store: false))
+}
+
 // An address only counts as caught once all that it leads to do. So `order` should have those
 // first, but a wrong order could only make the list longer.
-fn find_caught(code: [Instruction], order: [u32], may_store: Bool) -> List<Bool> {
+fn find_catches(code: [Instruction], order: [u32]) -> List<Catch> {
   claim result.size == code.size
-  claim every address in 0..code.size {
-    if result[address] { meets_check(code, address, code.size, may_store) }
-  }
+  claim every address in 0..code.size { is_caught_as(result[address], code, address, code.size) }
 
-  var is_caught = List.filled(code.size, false)
+  var catches = List.filled(code.size, Catch.unsure)
   for done in 0..code.size {
-    invariant every other in 0..code.size {
-      if is_caught[other] { meets_check(code, other, done, may_store) }
-    }
+    invariant every other in 0..code.size { is_caught_as(catches[other], code, other, done) }
 
-    prove every other in 0..code.size {
-      if is_caught[other] { meets_check(code, other, done + 1, may_store) }
-    } by {
-      more_steps_will_do(code, other, done, may_store)
+    prove every other in 0..code.size { is_caught_as(catches[other], code, other, done + 1) } by {
+      more_steps_will_do(code, other, done, may_store: true)
+      more_steps_will_do(code, other, done, may_store: false)
     }
 
     address = Int(order[done])
     Instruction { op, value, .. } = code[address]
-    is_caught[address] = match op.flow {
-      :continues if op == :store => may_store and is_caught[address + 1]
-      :continues => op == :check or (op != :write and is_caught[address + 1])
-      :branches => is_caught[address + 1] and is_caught[value]
-      :jumps | :calls => is_caught[value]
-      :returns | :halts => false
+    catches[address] = match op.flow {
+      :continues if op == :check => :before_any_store
+      :continues if op == :write => :unsure
+      :continues if op == :store => worse(catches[address + 1], :after_store)
+      :continues => catches[address + 1]
+      :branches => worse(catches[address + 1], catches[value])
+      :jumps | :calls => catches[value]
+      :returns | :halts => :unsure
     }
   }
 
-  is_caught
+  catches
 }
 
 proof fn more_steps_will_do(code: [Instruction], address: Int, steps: Int, may_store: Bool) {
