@@ -1,11 +1,13 @@
-// What it means for a run that an address has no "any block" line in the list of wrong jumps, or
-// only one for a store.
+// What the "any block" lines in the list of wrong jumps mean for a run.
 part of guarantee
 
 // Runs hardened code on from a wrong jump, which may have left the machine in any state at all.
-// Returns false if the jump isn't caught, although the signature is wrong for its address, and that
-// isn't listed for anything worse than a store.
-pub fn catches_unlisted_jump(
+// Returns false if the signature is wrong for its address, and the jump does more than is listed:
+//
+// - Unless it's listed as an escape, it has to be caught.
+// - If it isn't listed at all and the program has a handler, it has to leave data memory alone too,
+//   since that's all that a handler keeps.
+pub fn does_no_more_than_listed(
   original: [Instruction],
   budget: Size,
   readings: [u16],
@@ -19,49 +21,21 @@ pub fn catches_unlisted_jump(
     return strayed.step(code, readings) is :stopped(:outside_image) | :handled(:outside_image)
   }
 
-  if find_gaps(hardened)[strayed.address] is some(:escapes(_)) { return true }
-  if not has_wrong_signature(hardened, strayed) { return true }
+  gap = find_gaps(hardened)[strayed.address]
+  if gap is some(:escapes(_)) or not has_wrong_signature(hardened, strayed) { return true }
 
+  has_handler = code.any(instruction => instruction.op == :onfault)
+  may_store = gap is not none or not has_handler
+  memory_before = strayed.state.memory
   var steps_left = code.size
   while steps_left > 0 {
-    invariant meets_check(code, strayed.address, steps_left, may_store: true)
+    invariant meets_check(code, strayed.address, steps_left, may_store)
     invariant has_wrong_signature(hardened, strayed)  // So that check will trip.
 
     if code[strayed.address].op is :write | :halt | :ret { return false }
     event = step_astray(original, hardened, readings, edit strayed)
+    if not may_store and strayed.state.memory != memory_before { return false }
     if event is :stopped(stop) | :handled(stop) { return stop.is_fault or stop == :out_of_readings }
-
-    steps_left -= 1
-  }
-
-  false
-}
-
-// Runs hardened code on from a wrong jump in the same way. Data memory is all that a handler keeps,
-// so this returns false if the jump changes it, in a program that has a handler.
-pub fn unlisted_jump_spares_memory(
-  original: [Instruction],
-  budget: Size,
-  readings: [u16],
-  take strayed: Machine,
-) -> Bool {
-  claim if succeeds { result }
-
-  hardened = harden(original, budget)
-  code = hardened.code
-  if not code.any(instruction => instruction.op == :onfault) { return true }
-  if not has_wrong_signature(hardened, strayed) { return true }
-  if find_gaps(hardened)[strayed.address] is not none { return true }
-
-  memory_before = strayed.state.memory
-  var steps_left = code.size
-  while steps_left > 0 {
-    invariant meets_check(code, strayed.address, steps_left, may_store: false)
-    invariant has_wrong_signature(hardened, strayed)  // So that check will trip.
-
-    event = step_astray(original, hardened, readings, edit strayed)
-    if strayed.state.memory != memory_before { return false }
-    if event is :stopped(_) | :handled(_) { return true }
 
     steps_left -= 1
   }

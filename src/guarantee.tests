@@ -12,7 +12,7 @@ test "generated programs pass their audit and run the same" (seed: Int, spare_by
 
 test "a jump to any address of a generated program is listed or caught" (seed: Int, to: u8) {
   code = samples.program(seed)
-  expect catches_unlisted_jump(code, 1000, samples.readings, Machine { address: to })
+  expect does_no_more_than_listed(code, 1000, samples.readings, Machine { address: to })
 }
 
 test "a jump to any address of a generated program is listed or spares memory" (seed: Int) {
@@ -21,7 +21,7 @@ test "a jump to any address of a generated program is listed or spares memory" (
   // With these registers, a store changes memory and doesn't fault.
   state = State { registers: [1; isa.register_count] }
   for address in 0..harden(code, 1000).code.size {
-    expect unlisted_jump_spares_memory(code, 1000, samples.readings, Machine { address, state })
+    expect does_no_more_than_listed(code, 1000, samples.readings, Machine { address, state })
   }
 }
 
