@@ -9,6 +9,20 @@ fn refusal(exit_code: u8, message: Str) -> CommandResult {
   CommandResult { exit_code, stderr: "astray: {message}\n" }
 }
 
+// Leaves the files "source" and "image".
+fn assemble_image(source: Str) {
+  write_file("source", source)
+  expect run_command("assemble source -o image") == CommandResult {}
+}
+
+// Leaves "hard" as well, and returns the report.
+fn harden_source(source: Str, options: Str = "") -> Text {
+  assemble_image(source)
+  ended = run_command("harden image -o hard {options}")
+  expect ended == CommandResult { stdout: ended.stdout }
+  ended.stdout
+}
+
 test "list prints an image, or says what's wrong with it" with scenarios {
   with_tool(() => {
     write_file("good", [0x01, 0x20, 7, 1, 0x27, 0, 0, 0])
@@ -40,32 +54,24 @@ test "assemble writes an image, but not after a mistake or over its source" with
 
 test "run prints the writes and the ending, and exits with 3 after a fault" with scenarios {
   with_tool(() => {
-    write_file("echo.s", "read r0, 1\nwrite r0, 2\njmp 0")
-    expect run_command("assemble echo.s -o echo") == CommandResult {}
-    expect run_command("run echo -r 7 -r 8") == CommandResult {
+    assemble_image("read r0, 1\nwrite r0, 2\njmp 0")
+    expect run_command("run image -r 7 -r 8") == CommandResult {
       stdout: "device 2 <- 7\ndevice 2 <- 8\nran out of readings at address 0\n",
     }
 
-    expect run_command("run echo -r 7 --stray 0 9")
+    expect run_command("run image -r 7 --stray 0 9")
       == CommandResult { exit_code: 3, stdout: "left the image at address 9\n" }
-    expect run_command("run echo -r 7 --steps 1 --stray 2 9")
+    expect run_command("run image -r 7 --steps 1 --stray 2 9")
       == CommandResult { stdout: "the stray jump never happened\nran out of steps at address 1\n" }
   })
 }
 
-const heater: [u8] = embed "../examples/heater.s"
+const heater: Str = embed "../examples/heater.s"
 const heater_report: Str = embed "../examples/heater.report"
-
-fn assemble_heater() {
-  write_file("heater.s", heater)
-  expect run_command("assemble heater.s -o heater") == CommandResult {}
-}
 
 test "the hardened example writes what the original does, and catches a stray jump" with scenarios {
   with_tool(() => {
-    assemble_heater()
-    expect run_command("harden heater -o hard --budget 8")
-      == CommandResult { stdout: heater_report }
+    expect harden_source(heater, "--budget 8") == heater_report
     readings = "-r 260 -r 1 -r 0 -r 280 -r 0 -r 270 -r 0 -r 0"
     writes = """
       device 2 <- 1
@@ -76,7 +82,7 @@ test "the hardened example writes what the original does, and catches a stray ju
       device 3 <- 270
       device 3 <- 0
       """
-    expect run_command("run heater {readings}")
+    expect run_command("run image {readings}")
       == CommandResult { stdout: "{writes}\nhalted at address 12\n" }
     expect run_command("run hard {readings}")
       == CommandResult { stdout: "{writes}\nhalted at address 24\n" }
@@ -85,7 +91,7 @@ test "the hardened example writes what the original does, and catches a stray ju
   })
 }
 
-const antenna: [u8] = embed "../examples/antenna.s"
+const antenna: Str = embed "../examples/antenna.s"
 
 test "the example's handler turns the wire off, and starts again" with scenarios {
   expected = """
@@ -98,9 +104,7 @@ test "the example's handler turns the wire off, and starts again" with scenarios
 
     """
   with_tool(() => {
-    write_file("antenna.s", antenna)
-    expect run_command("assemble antenna.s -o antenna") == CommandResult {}
-    expect run_command("harden antenna -o hard").stdout.contains("handled by b4 at 22.\n")
+    expect harden_source(antenna).contains("handled by b4 at 22.\n")
     expect run_command("run hard -r 165 -r 165 -r 1 --stray 9 17")
       == CommandResult { stdout: expected }
   })
@@ -108,9 +112,7 @@ test "the example's handler turns the wire off, and starts again" with scenarios
 
 test "a bit that stays flipped leaves the wire on, as README.md warns" with scenarios {
   with_tool(() => {
-    write_file("antenna.s", antenna)
-    expect run_command("assemble antenna.s -o antenna") == CommandResult {}
-    expect run_command("harden antenna -o hard").exit_code == 0
+    _ = harden_source(antenna)
 
     var code = isa.decode(read_file_bytes("hard") else panic("it was just written"))
     expect code[31] == Instruction { op: :jmp, value: 11 }
@@ -124,7 +126,7 @@ test "a bit that stays flipped leaves the wire on, as README.md warns" with scen
   })
 }
 
-const beacon: [u8] = embed "../examples/beacon.s"
+const beacon: Str = embed "../examples/beacon.s"
 
 test "the example's handler sends its fault's number over the radio" with scenarios {
   expected = """
@@ -137,9 +139,7 @@ test "the example's handler sends its fault's number over the radio" with scenar
 
     """
   with_tool(() => {
-    write_file("beacon.s", beacon)
-    expect run_command("assemble beacon.s -o beacon") == CommandResult {}
-    expect run_command("harden beacon -o hard").stdout.contains("handled by b0 at 0.\n")
+    expect harden_source(beacon).contains("handled by b0 at 0.\n")
     expect run_command("run hard -r 2000 -r 7 -r 10 -r 7 --stray 9 1")
       == CommandResult { stdout: expected }
   })
@@ -147,15 +147,14 @@ test "the example's handler sends its fault's number over the radio" with scenar
 
 test "a refused build leaves the output alone" with scenarios {
   with_tool(() => {
-    assemble_heater()
+    assemble_image(heater)
     write_file("hard", "old")
-    expect run_command("harden heater -o hard --budget 7") == refusal(
+    expect run_command("harden image -o hard --budget 7") == refusal(
       1,
       "not enough space: checking the blocks that write to devices takes 8 bytes, and the budget is 7",
     )
-    expect run_command("harden heater -o heater")
-      == refusal(2, "the output would replace the input")
-    expect run_command("harden heater -o hard --budget=-1").exit_code == 2
+    expect run_command("harden image -o image") == refusal(2, "the output would replace the input")
+    expect run_command("harden image -o hard --budget=-1").exit_code == 2
     write_file("empty", "")
     expect run_command("harden empty -o hard") == refusal(1, "the image is empty")
     expect read_file_bytes("hard") == "old".bytes
@@ -164,8 +163,8 @@ test "a refused build leaves the output alone" with scenarios {
 
 test "whatever fails, the hardened image is whole or absent" with scenarios {
   with_tool(() => {
-    assemble_heater()
-    check_all_or_nothing("harden heater -o hard", reads: ["list hard"])
+    assemble_image(heater)
+    check_all_or_nothing("harden image -o hard", reads: ["list hard"])
   })
 }
 
@@ -174,12 +173,6 @@ test "the report says so when nothing can go unnoticed" with scenarios {
     write_file("idle", [0x20, 0, 0, 0])
     expect run_command("harden idle -o hard").stdout.contains("unnoticed:\n  none\n")
   })
-}
-
-fn expect_report(source: Str, options: Str, expected: Str) {
-  write_file("source", source)
-  expect run_command("assemble source -o image") == CommandResult {}
-  expect run_command("harden image -o hard {options}") == CommandResult { stdout: expected }
 }
 
 test "the report warns of a route that can skip a write" with scenarios {
@@ -208,7 +201,7 @@ test "the report warns of a route that can skip a write" with scenarios {
 
     """
   with_tool(() => {
-    expect_report(source, "", expected)
+    expect harden_source(source) == expected
     expect run_command("run hard --stray 3 8")
       == CommandResult { stdout: "device 2 <- 1\nhalted at address 10\n" }
   })
@@ -243,7 +236,7 @@ test "the report names both ways out of a branch" with scenarios {
 
     """
   with_tool(() => {
-    expect_report(source, "", expected)
+    expect harden_source(source) == expected
     expect run_command("run hard -r 0 --stray 1 5")
       == CommandResult { stdout: "device 6 <- 1\nhalted at address 10\n" }
   })
@@ -293,7 +286,7 @@ test "a lone jmp, running into a merge and a call get no line for the wrong time
     Signatures also miss a jump within a block, even one that skips a write or takes a branch's other way.
 
     """
-  with_tool(() => { expect_report(source, "--budget 8", expected) })
+  with_tool(() => { expect harden_source(source, "--budget 8") == expected })
 }
 
 test "run prints a handled fault among the writes, and exits by how the run ends" with scenarios {
@@ -328,16 +321,15 @@ test "run prints a handled fault among the writes, and exits by how the run ends
     """
   handled = "reached outside data memory at address 6, handled at 8\n"
   with_tool(() => {
-    write_file("twice.s", source)
-    expect run_command("assemble twice.s -o twice") == CommandResult {}
-    expect run_command("list twice") == CommandResult { stdout: listing }
-    expect run_command("run twice") == CommandResult {
+    assemble_image(source)
+    expect run_command("list image") == CommandResult { stdout: listing }
+    expect run_command("run image") == CommandResult {
       exit_code: 3,
       stdout: "{handled}device 3 <- 3\ndevice 3 <- 7\nreturned with no caller at address 11\n",
     }
 
     // The load is the sixth instruction, and its fault takes just that step.
-    expect run_command("run twice --steps 6 --stray 6 4") == CommandResult {
+    expect run_command("run image --steps 6 --stray 6 4") == CommandResult {
       stdout: "{handled}the stray jump never happened\nran out of steps at address 8\n",
     }
   })
@@ -388,7 +380,7 @@ test "a handler turns the wire off after a wrong jump, and after a legal fault" 
     """
   made_safe = "handled at 21\ndevice 6 <- 0\nhalted at address 26\n"
   with_tool(() => {
-    expect_report(source, "", expected)
+    expect harden_source(source) == expected
     expect run_command("run hard -r 1 --stray 9 18")
       == CommandResult { stdout: "device 6 <- 1\na check tripped at address 19, {made_safe}" }
     expect run_command("run hard -r 2000") == CommandResult {
@@ -405,9 +397,8 @@ test "a handler turns the wire off after a wrong jump, and after a legal fault" 
 test "a program with a handler is refused if only r0 is left for the signature" with scenarios {
   all_but_r0 = List.filled_by(15, number => "shr r{number + 1}\n").join("")
   with_tool(() => {
-    write_file("full.s", "onfault safe\n{all_but_r0}ret\nsafe: write r1, 6\nhalt")
-    expect run_command("assemble full.s -o full") == CommandResult {}
-    expect run_command("harden full -o hard") == refusal(
+    assemble_image("onfault safe\n{all_but_r0}ret\nsafe: write r1, 6\nhalt")
+    expect run_command("harden image -o hard") == refusal(
       1,
       "the program uses every register, and the signature needs one: with an onfault, r0 holds the fault's number",
     )
@@ -486,7 +477,7 @@ test "a handler in the first block tells each fault from the others, and from a 
 
     """
   with_tool(() => {
-    expect_report(source, "", expected)
+    expect harden_source(source) == expected
     expect run_command("run image -r 5 -r 2000 -r 4 -r 0") == CommandResult { stdout: unhardened }
     expect run_command("run hard -r 5 -r 0 --stray 3 13")
       == CommandResult { stdout: strayed_inside }
@@ -513,11 +504,10 @@ test "a handler gets a number and cleared flags from a fault, but not from runni
     """
   handled = "reached outside data memory at address 5, handled at 6\n"
   with_tool(() => {
-    write_file("both.s", source)
-    expect run_command("assemble both.s -o both") == CommandResult {}
-    expect run_command("run both -r 1")
+    assemble_image(source)
+    expect run_command("run image -r 1")
       == CommandResult { stdout: "device 3 <- 9\ndevice 3 <- 8\nhalted at address 11\n" }
-    expect run_command("run both -r 1024")
+    expect run_command("run image -r 1024")
       == CommandResult { stdout: "{handled}device 3 <- 3\ndevice 3 <- 0\nhalted at address 10\n" }
   })
 }
@@ -561,7 +551,7 @@ test "the report warns of a store that outlasts the fault which catches the jump
 
     """
   with_tool(() => {
-    expect_report(source, "", expected)
+    expect harden_source(source) == expected
     expect run_command("run hard -r 0 -r 0 --stray 6 9") == CommandResult { stdout: strayed }
   })
 }
@@ -599,7 +589,7 @@ test "the report names a branch's way that begins with a detour or an adjustment
     """
   fired = CommandResult { stdout: "device 6 <- 1\nhalted at address 18\n" }
   with_tool(() => {
-    expect_report(source, "", expected)
+    expect harden_source(source) == expected
     expect run_command("run hard -r 0") == CommandResult { stdout: "halted at address 18\n" }
     expect run_command("run hard -r 0 --stray 4 19") == fired
     expect run_command("run hard -r 0 --stray 8 9") == fired
@@ -649,25 +639,25 @@ test "the report names two ways to one block, but not a way back to the same blo
     Signatures also miss a jump within a block, even one that skips a write or takes a branch's other way.
 
     """
-  with_tool(() => { expect_report(source, "--budget 8", expected) })
+  with_tool(() => { expect harden_source(source, "--budget 8") == expected })
 }
 
 test "an option that's given twice is refused, and nothing is written" with scenarios {
   repeats = [
-    ("--stray", "run heater -r 0 -r 0 --stray 6 9 --stray 1 3"),
-    ("--stray", "run heater --stray 6 9 -r 0 --stray 6 9"),
-    ("--steps", "run heater --steps 5 --steps=9"),
-    ("--steps", "run heater --steps 1000000 --steps 1000000"),
-    ("--budget", "harden heater -o one -b 4 --budget 16"),
-    ("--budget", "harden heater -b16 -o one -b 16"),
-    ("--out", "harden heater -o one --out two"),
-    ("--out", "harden --out=one heater --out one"),
-    ("--out", "assemble heater.s --out one -o two"),
-    ("--out", "assemble heater.s -o one -o one"),
+    ("--stray", "run image -r 0 -r 0 --stray 6 9 --stray 1 3"),
+    ("--stray", "run image --stray 6 9 -r 0 --stray 6 9"),
+    ("--steps", "run image --steps 5 --steps=9"),
+    ("--steps", "run image --steps 1000000 --steps 1000000"),
+    ("--budget", "harden image -o one -b 4 --budget 16"),
+    ("--budget", "harden image -b16 -o one -b 16"),
+    ("--out", "harden image -o one --out two"),
+    ("--out", "harden --out=one image --out one"),
+    ("--out", "assemble source --out one -o two"),
+    ("--out", "assemble source -o one -o one"),
   ]
 
   with_tool(() => {
-    assemble_heater()
+    assemble_image(heater)
     for (option, command) in repeats {
       ended = run_command(command)
       expect ended.exit_code == 2 and ended.stdout == ""
@@ -715,7 +705,7 @@ test "a program with no gaps is hardened and listed, but not hardened again" wit
 
     """
   with_tool(() => {
-    expect_report("wait: read r15, 1\njmp wait\n", "", expected)
+    expect harden_source("wait: read r15, 1\njmp wait\n") == expected
     expect run_command("list hard") == CommandResult { stdout: listing }
     expect run_command("harden hard -o again") == refusal(1, "the image has checks in it already")
   })
@@ -759,7 +749,7 @@ test "a handler that counts on r0 being zero writes its fault's number to the wi
 
     """
   with_tool(() => {
-    expect_report(source, "", expected)
+    expect harden_source(source) == expected
     expect run_command("run hard -r 2000 --stray 4 0") == CommandResult { stdout: fired }
   })
 }
