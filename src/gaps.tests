@@ -1,8 +1,7 @@
 import ./assembler { assemble }
-import ./blocks
-import ./checks
 import ./harden { harden }
 import ./harmless { changes_nothing }
+import ./helpers { harden_tightly }
 import ./lookalikes { lookalikes }
 import ./machine { Machine }
 import ./samples
@@ -63,9 +62,7 @@ fn is_noticed(take machine: Machine, hardened: Hardened, readings: [u16]) -> Boo
 
 test "every wrong jump that a simulation misses is on the list" (seed: Int, spare_checks: u8) {
   set_time_limit(120s)
-  code = samples.program(seed)
-  required = checks.wishlist(code, blocks.split(code)).required
-  hardened = harden(code, 4 * (required + spare_checks % 16))
+  hardened = harden_tightly(samples.program(seed), spare_checks)
   gaps = find_gaps(hardened)
   alike = lookalikes(hardened)
   readings = List.filled_by(1000, at => samples.readings[at % samples.readings.size])

@@ -1,4 +1,5 @@
 import ./assembler { assemble }
+import ./helpers { naming_registers_from }
 import ./samples
 
 fn check_count(hardened: Hardened) -> Int {
@@ -44,13 +45,13 @@ test "the signature goes in the highest register that the program never names" {
   expect harden(assemble("halt"), 0).register == 15
   expect harden(assemble("mov r15, r14\nshr r12\nhalt"), 0).register == 13
 
-  all_but_r0 = List.filled_by(15, number => "shr r{number + 1}\n").join("")
+  all_but_r0 = naming_registers_from(1)
   expect harden(assemble(all_but_r0 + "halt"), 0).register == 0
   expect harden(assemble(all_but_r0 + "shr r0\nhalt"), 0) fails Refusal.no_free_register
 }
 
 test "a program with a handler never has its signature in r0" {
-  r2_to_r15 = List.filled_by(14, number => "shr r{number + 2}\n").join("")
+  r2_to_r15 = naming_registers_from(2)
   expect harden(assemble(r2_to_r15 + "onfault 0\nhalt"), 0).register == 1
 
   // A wrong jump can land on an `onfault` that no legal route reaches.

@@ -1,11 +1,5 @@
 import ./assembler { assemble }
-
-// Returns the values that a program writes, and how it stops.
-fn outcome(source: Str, readings: [u16] = [], stray: Stray? = none) -> (List<u16>, Stop) {
-  var values = List<u16>()
-  ending = run(assemble(source), readings, 1000, stray, write => values.push(write.value), _ => {})
-  (values, ending.stop)
-}
+import ./helpers { outcome }
 
 test "each operation's answer and flags" {
   // Each case has an instruction, r1 and r2 before it, and then r1, zero and carry after it.
@@ -68,21 +62,21 @@ test "each branch follows its flag" (zero: Bool, carry: Bool) {
 }
 
 test "calls nest, and each way to stop" {
-  expect outcome("call f\nhalt\nf: call g\ng: read r0, 0\nwrite r0, 0\nret", [4, 5])
+  expect outcome(assemble("call f\nhalt\nf: call g\ng: read r0, 0\nwrite r0, 0\nret"), [4, 5])
     == ([4, 5], :halted)
-  expect outcome("read r0, 0").1 == :out_of_readings
-  expect outcome("jmp 0").1 == :out_of_steps
-  expect outcome("check r0, 1").1 == :check_tripped
-  expect outcome("jmp 1").1 == :outside_image
-  expect outcome("set r0, 1024\nload r1, r0").1 == :outside_memory
-  expect outcome("set r0, 1024\nstore r1, r0").1 == :outside_memory
-  expect outcome("write r0, 0\ncall 0") == (List.filled(65, u16(0)), :stack_full)
-  expect outcome("ret").1 == :stack_empty
+  expect outcome(assemble("read r0, 0")).1 == :out_of_readings
+  expect outcome(assemble("jmp 0")).1 == :out_of_steps
+  expect outcome(assemble("check r0, 1")).1 == :check_tripped
+  expect outcome(assemble("jmp 1")).1 == :outside_image
+  expect outcome(assemble("set r0, 1024\nload r1, r0")).1 == :outside_memory
+  expect outcome(assemble("set r0, 1024\nstore r1, r0")).1 == :outside_memory
+  expect outcome(assemble("write r0, 0\ncall 0")) == (List.filled(65, u16(0)), :stack_full)
+  expect outcome(assemble("ret")).1 == :stack_empty
 }
 
 test "a stray jump happens once" {
-  source = "addi r0, 1\nwrite r0, 0\nhalt"
-  expect outcome(source, [], Stray { from: 1, to: 0 }) == ([1, 2], :halted)
+  code = assemble("addi r0, 1\nwrite r0, 0\nhalt")
+  expect outcome(code, [], Stray { from: 1, to: 0 }) == ([1, 2], :halted)
 }
 
 test "onfault arms a handler in place of the last, and changes nothing else" (state: State) {
@@ -118,24 +112,27 @@ test "each fault goes to the handler with its number, and only data memory is ke
 
 test "an ordinary route into a handler leaves r0 as it was" {
   route = each("jmp safe", "jnz safe", "call safe", "shr r1")
-  expect outcome("set r0, 9\nonfault safe\n{route}\nsafe: write r0, 3\nhalt") == ([9], :halted)
+  expect outcome(assemble("set r0, 9\nonfault safe\n{route}\nsafe: write r0, 3\nhalt"))
+    == ([9], :halted)
 }
 
 test "a stop that isn't a fault doesn't go to the handler" {
-  expect outcome("onfault 2\nhalt\nwrite r0, 0") == ([], :halted)
-  expect outcome("onfault 2\nread r0, 0\nwrite r0, 0") == ([], :out_of_readings)
+  expect outcome(assemble("onfault 2\nhalt\nwrite r0, 0")) == ([], :halted)
+  expect outcome(assemble("onfault 2\nread r0, 0\nwrite r0, 0")) == ([], :out_of_readings)
 }
 
 test "a second fault stops the machine, unless onfault has run again" {
-  expect outcome("onfault 1\nread r0, 0\nwrite r0, 0\nret", [4, 5, 6]) == ([4, 5], :stack_empty)
-  expect outcome("onfault 0\nread r0, 0\nwrite r0, 0\nret", [4, 5, 6])
+  expect outcome(assemble("onfault 1\nread r0, 0\nwrite r0, 0\nret"), [4, 5, 6])
+    == ([4, 5], :stack_empty)
+  expect outcome(assemble("onfault 0\nread r0, 0\nwrite r0, 0\nret"), [4, 5, 6])
     == ([4, 5, 6], :out_of_readings)
-  expect outcome("onfault 9\nret").1 == :outside_image
+  expect outcome(assemble("onfault 9\nret")).1 == :outside_image
 }
 
 test "a stray jump waits until its instruction runs without a fault" {
-  source = "onfault 2\nset r1, 1024\nload r0, r1\nhalt\nwrite r1, 0\nhalt"
-  expect outcome(source) == ([], :halted)
-  expect outcome(source, [], Stray { from: 2, to: 4 }) == ([0], :halted)
-  expect outcome("onfault 2\nret\nhalt\nwrite r0, 0", [], Stray { from: 1, to: 3 }) == ([], :halted)
+  code = assemble("onfault 2\nset r1, 1024\nload r0, r1\nhalt\nwrite r1, 0\nhalt")
+  expect outcome(code) == ([], :halted)
+  expect outcome(code, [], Stray { from: 2, to: 4 }) == ([0], :halted)
+  expect outcome(assemble("onfault 2\nret\nhalt\nwrite r0, 0"), [], Stray { from: 1, to: 3 })
+    == ([], :halted)
 }

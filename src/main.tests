@@ -2,6 +2,7 @@
 import server/scenarios {
   CommandResult, check_all_or_nothing, read_file_bytes, run_command, write_file,
 }
+import ./helpers { naming_registers_from }
 
 fn with_tool(scene: fn()) { scenarios.run(main, autostart: false, scene) }
 
@@ -395,7 +396,7 @@ test "a handler turns the wire off after a wrong jump, and after a legal fault" 
 }
 
 test "a program with a handler is refused if only r0 is left for the signature" with scenarios {
-  all_but_r0 = List.filled_by(15, number => "shr r{number + 1}\n").join("")
+  all_but_r0 = naming_registers_from(1)
   with_tool(() => {
     assemble_image("onfault safe\n{all_but_r0}ret\nsafe: write r1, 6\nhalt")
     expect run_command("harden image -o hard") == refusal(

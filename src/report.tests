@@ -1,10 +1,9 @@
 // These tests read the report as a user would, and judge it by a model that shares nothing with the
 // blocks and gaps modules.
 import ./assembler { assemble }
-import ./blocks
-import ./checks
 import ./harden { harden }
 import ./harmless { changes_nothing }
+import ./helpers { harden_tightly, outcome }
 import ./isa { Instruction }
 import ./machine { Stray }
 import ./samples
@@ -294,8 +293,7 @@ test "the printed list has every wrong jump that any route could miss" (
 ) {
   set_time_limit(120s)
   original = samples.program(seed)
-  required = checks.wishlist(original, blocks.split(original)).required
-  expect_right_report(original, harden(original, 4 * (required + spare_checks % 16)))
+  expect_right_report(original, harden_tightly(original, spare_checks))
 }
 
 test "the printed list is right for every small program, at every budget" {
@@ -306,13 +304,6 @@ test "the printed list is right for every small program, at every budget" {
       expect_right_report(original, hardened)
     }
   }
-}
-
-// Returns the values that a run writes, and how it stops.
-fn outcome(hardened: Hardened, stray: Stray?) -> (List<u16>, machine.Stop) {
-  var values = List<u16>()
-  ending = machine.run(hardened.code, [5], 1000, stray, write => values.push(write.value), _ => {})
-  (values, ending.stop)
 }
 
 test "a jump into a routine that skips the call is listed" {
@@ -335,10 +326,10 @@ test "a jump into a routine that skips the call is listed" {
             halt
     """
   hardened = harden(assemble(source), 1000)
-  expect outcome(hardened, none) == ([1, 0], :halted)
+  expect outcome(hardened.code, [5]) == ([1, 0], :halted)
 
   // From b2's write to the top of `wait`, which then returns to the caller of `pulse`.
-  expect outcome(hardened, Stray { from: 9, to: 21 }) == ([1], :halted)
+  expect outcome(hardened.code, [5], Stray { from: 9, to: 21 }) == ([1], :halted)
   expect read_report(report(hardened)).pairs.has((2, 21))
 }
 
@@ -354,29 +345,29 @@ test "a jump out of a routine that skips the return is listed" {
 test "a jump on to the next block that skips a write is listed" {
   source = "set r0, 1\nwrite r0, 2\nset r0, 0\nwrite r0, 2\njmp end\nend: halt"
   hardened = harden(assemble(source), 1000)
-  expect outcome(hardened, none) == ([1, 0], :halted)
+  expect outcome(hardened.code, [5]) == ([1, 0], :halted)
 
   // From the write that turns the heater on to the top of `end`, so it's never turned off.
-  expect outcome(hardened, Stray { from: 3, to: 8 }) == ([1], :halted)
+  expect outcome(hardened.code, [5], Stray { from: 3, to: 8 }) == ([1], :halted)
   expect read_report(report(hardened)).pairs.has((0, 8))
 }
 
 test "a jump that takes the other way of a branch is listed" {
   source = "read r1, 5\ncmpi r1, 165\njnz no\nset r0, 1\nwrite r0, 6\nhalt\nno: halt"
   hardened = harden(assemble(source), 1000)
-  expect outcome(hardened, none) == ([], :halted)
+  expect outcome(hardened.code, [5]) == ([], :halted)
 
   // From the read to just past the branch, which fires a burn wire that nobody commanded.
-  expect outcome(hardened, Stray { from: 1, to: 5 }) == ([1], :halted)
+  expect outcome(hardened.code, [5], Stray { from: 1, to: 5 }) == ([1], :halted)
   expect read_report(report(hardened)).pairs.has((0, 5))
 }
 
 test "a jump from the way back to the start into a handler is listed" {
   hardened = harden(assemble("onfault safe\nread r0, 1\njmp 0\nsafe: write r0, 2\nhalt"), 1000)
-  expect outcome(hardened, none) == ([], :out_of_readings)
+  expect outcome(hardened.code, [5]) == ([], :out_of_readings)
 
   // From just before the `jmp` to the top of `safe`, which runs though there was no fault.
-  expect outcome(hardened, Stray { from: 4, to: 6 }) == ([5], :halted)
+  expect outcome(hardened.code, [5], Stray { from: 4, to: 6 }) == ([5], :halted)
   expect read_report(report(hardened)).pairs.has((0, 6))
 }
 
