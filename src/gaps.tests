@@ -1,6 +1,6 @@
 import ./assembler { assemble }
+import ./excuses { changes_nothing }
 import ./harden { harden }
-import ./harmless { changes_nothing }
 import ./helpers { harden_tightly }
 import ./lookalikes { lookalikes }
 import ./machine { Machine }

@@ -1,5 +1,6 @@
 // These tests read the report with report_reader.tests, and judge it by report_model.tests.
 import ./assembler { assemble }
+import ./excuses { excuse_for }
 import ./harden { harden }
 import ./helpers { harden_tightly, outcome }
 import ./isa { Instruction }
@@ -28,38 +29,45 @@ fn expect_right_report(original: [Instruction], hardened: Hardened) {
   expect_right_table(original, hardened, printed)
   expect printed.fourth_line == model.expected_fourth_line(original, printed)
 
-  // A list that named everything would be complete too, so this asks for exactly the right words.
+  // Every jump brings either a wrong signature or the right one.
+  expect_wrong_signatures_caught_or_listed(hardened, printed)
+  expect_right_signatures_excused_or_listed(hardened, printed)
+
+  // A list that named everything would pass those too, so these ask for no more than is true.
   for to, note in hardened.notes {
     expect printed.from_any_block.get(to) == model.worst_after(hardened, to, note.expected ^ 1)
   }
 
-  for index, block in printed.blocks {
-    values = Set.of(block.is_at.map(from => model.value_left(hardened, from)))
-    for to, note in hardened.notes {
-      if printed.pairs.has((index, to)) {
-        expect values.has(note.expected)
-        continue
-      }
-
-      // A line for a store says that the jump is still caught, so it's no excuse for one that
-      // isn't.
-      listed = printed.from_any_block.get(to)
-      if listed is some(reason) and reason != model.can_store { continue }
-
-      // A block's jump onto the `jmp` of its own detour is listed by where that leads.
-      if model.fits_wrongly(hardened, block, to) {
-        expect note.block == index and note.role == :detour_jump
-        expect printed.pairs.has((index, hardened.code[to].value))
-      }
-
-      for value in values {
-        if value != note.expected { expect model.worst_after(hardened, to, value) == listed }
-      }
-    }
+  for (block, to) in printed.pairs {
+    expect not model.fitting_from(hardened, printed.blocks[block], to).is_empty()
   }
 
   expect printed.mistimed_lines == model.expected_mistimed_lines(hardened, printed)
   expect printed.zero_line == model.expected_zero_line(original, hardened, printed)
+}
+
+fn expect_wrong_signatures_caught_or_listed(hardened: Hardened, printed: Printed) {
+  values = Set.of(List.filled_by(hardened.code.size, from => model.value_left(hardened, from)))
+  for to, note in hardened.notes {
+    if printed.lists_escape(to) { continue }
+    for value in values.filter(value => value != note.expected) {
+      expect model.worst_after(hardened, to, value) == printed.from_any_block.get(to)
+    }
+  }
+}
+
+fn expect_right_signatures_excused_or_listed(hardened: Hardened, printed: Printed) {
+  for index, block in printed.blocks {
+    for to, landing in hardened.code {
+      for from in model.fitting_from(hardened, block, to) {
+        match excuse_for(hardened, block.is_at, from, to) {
+          none => expect printed.pairs.has((index, to)) or printed.lists_escape(to)
+          some(:own_detour) => expect printed.pairs.has((index, landing.value))
+          some(:within_block | :harmless) => {}
+        }
+      }
+    }
+  }
 }
 
 test "the printed list has every wrong jump that any route could miss" (

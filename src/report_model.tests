@@ -1,12 +1,10 @@
 // A slow model of what the report should say, which shares nothing with the blocks, gaps and
 // lookalikes modules. It takes the register's value on a legal path from the notes, which are
 // proved right.
-import ./harmless { changes_nothing }
+import ./excuses { excuse_for, next_original }
 import ./isa { Instruction }
 import ./report_reader { Printed, PrintedBlock }
 import ./weave { Hardened }
-
-pub const can_store = "can store to memory before a check"
 
 // Follows every route from an address, with each branch going both ways. Returns the words for the
 // worst that can happen before a check trips, or none if one always trips first.
@@ -35,7 +33,10 @@ pub fn worst_after(hardened: Hardened, start: Int, start_value: u16) -> Str? {
   if halts { return "can halt before a check" }
   if returns { return "can return before a check" }
   if not places.is_empty() { return "can loop forever before a check" }
-  if stores and hardened.code.any(instruction => instruction.op == :onfault) { return can_store }
+  if stores and hardened.code.any(instruction => instruction.op == :onfault) {
+    return "can store to memory before a check"
+  }
+
   none
 }
 
@@ -50,39 +51,9 @@ pub fn value_left(hardened: Hardened, from: Int) -> u16 {
   value_after(hardened, from, hardened.notes[from].expected)
 }
 
-// Whether a jump that follows `from` could change what the program does, with a branch going either
-// way and any address on the stack.
-fn can_change_the_run(hardened: Hardened, from: Int, to: Int) -> Bool {
-  Instruction { op, value, .. } = hardened.code[from]
-  op == :ret
-    or (op.flow.has_target and not changes_nothing(hardened, value, to))
-    or (op.flow is :continues | :branches and not changes_nothing(hardened, from + 1, to))
-}
-
-// Follows added instructions from this address, and returns that of the first of the program's own.
-fn next_original(hardened: Hardened, start: Int) -> Int {
-  var address = start
-  while hardened.notes[address].role != :original {
-    instruction = hardened.code[address]
-    if instruction.op == :jmp { address = instruction.value } else { address += 1 }
-  }
-
-  address
-}
-
-// A jump from a block with a branch leaves it if another block runs next, wherever it lands.
-fn leaves_block(hardened: Hardened, block: PrintedBlock, to: Int) -> Bool {
-  if not block.is_at.has(to) { return true }
-  block.is_at.any(address => hardened.code[address].op.flow == :branches)
-    and not block.is_at.has(next_original(hardened, to))
-}
-
-// Whether there's a wrong jump from this block to another that finds the signature right.
-pub fn fits_wrongly(hardened: Hardened, block: PrintedBlock, to: Int) -> Bool {
-  leaves_block(hardened, block, to) and block.is_at.any(from => {
-    value_left(hardened, from) == hardened.notes[to].expected
-      and can_change_the_run(hardened, from, to)
-  })
+// The block's instructions after which a jump to this address finds the signature right.
+pub fn fitting_from(hardened: Hardened, block: PrintedBlock, to: Int) -> List<Int> {
+  block.is_at.filter(from => value_left(hardened, from) == hardened.notes[to].expected)
 }
 
 pub fn expected_mistimed_lines(hardened: Hardened, printed: Printed) -> List<Text> {
@@ -91,7 +62,9 @@ pub fn expected_mistimed_lines(hardened: Hardened, printed: Printed) -> List<Tex
     var places = List<Text>()
     for to, note in hardened.notes {
       if note.expected != block.signature or printed.routine_pairs.has((index, to)) { continue }
-      if not fits_wrongly(hardened, block, to) { continue }
+      sources = fitting_from(hardened, block, to)
+      if sources.all(from => excuse_for(hardened, block.is_at, from, to) is not none) { continue }
+
       entered = hardened.notes[next_original(hardened, to)].block
       places.push(if block.is_at.has(to) { "b{entered} via {to}" } else { "b{note.block} at {to}" })
     }

@@ -18,6 +18,12 @@ pub data Printed {
   zero_line: Text? = none,
 }
 
+// Whether a line says that a jump to this address may never be caught. One for a store says that it
+// still is.
+pub fn Printed.lists_escape(self, to: Int) -> Bool {
+  @from_any_block.get(to) is some(reason) and reason != "can store to memory before a check"
+}
+
 fn number_in(text: Str) -> Int {
   text.trim().trim_prefix("b").to_int() else panic("not a number")
 }
