@@ -58,7 +58,7 @@ pub fn split(code: [Instruction]) -> List<Block> {
 }
 
 // Returns the block that starts at this address.
-pub fn starting_at(blocks: [Block], address: Size) -> Size {
+fn starting_at(blocks: [Block], address: Size) -> Size {
   blocks.partition_point(block => block.start < address)
 }
 

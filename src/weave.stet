@@ -6,7 +6,7 @@
 //
 // A branch can't adjust for both of its ways at once. So one that names a merge is sent through a
 // detour after the last block, which adjusts and then jumps there.
-import ./blocks { Block, starting_at }
+import ./blocks { Block }
 import ./isa { Instruction, Register }
 import ./signatures { Signature }
 
@@ -64,6 +64,8 @@ pub fn size_without_checks(blocks: [Block]) -> Int {
 }
 
 type Weaver {
+  blocks: [Block],
+  block_of: List<Size>,
   register: Register,
   signatures: List<Signature>,
   code: List<Instruction> = [],
@@ -89,26 +91,12 @@ pub fn weave(
   register: Register,
   has_check: [Bool],
 ) -> Hardened {
-  var weaver = Weaver { register, signatures: signatures.assign(blocks) }
   var block_of = List<Size>()
-  for index, block in blocks {
-    block_of.grow_to(block.end, index)
-    weaver.add_block(index, block, code, has_check)
-  }
+  for index, block in blocks { block_of.grow_to(block.end, index) }
 
-  for link in replace(edit weaver.links, []) {
-    is_branch = weaver.code[link.address].op.flow == :branches
-    if is_branch and blocks[link.target].is_merge() {
-      weaver.add_detour(link, blocks[link.target].start, weaver.extents[link.target].top)
-    } else {
-      weaver.code[link.address].value = u16(weaver.extents[link.target].top)
-    }
-  }
-
-  for edit instruction in weaver.code {
-    if instruction.op != :onfault { continue }
-    instruction.value = u16(weaver.extents[starting_at(blocks, instruction.value)].top)
-  }
+  var weaver = Weaver { blocks, block_of, register, signatures: signatures.assign(blocks) }
+  for index in 0..blocks.size { weaver.add_block(index, code, has_check) }
+  for link in replace(edit weaver.links, []) { weaver.resolve(link) }
 
   inside = weaver.signatures.map(signature => signature.inside)
   Hardened {
@@ -117,11 +105,12 @@ pub fn weave(
     register,
     signatures: inside,
     extents: take weaver.extents,
-    block_of,
+    block_of: take weaver.block_of,
   }
 }
 
-fn Weaver.add_block(edit self, index: Size, block: Block, code: [Instruction], has_check: [Bool]) {
+fn Weaver.add_block(edit self, index: Size, code: [Instruction], has_check: [Bool]) {
+  block = @blocks[index]
   signature = @signatures[index]
   top = @code.size
   @block = index
@@ -135,39 +124,50 @@ fn Weaver.add_block(edit self, index: Size, block: Block, code: [Instruction], h
       @stage = :checked
     }
 
-    if address == block.end - 1 and block.exit != :continues {
-      @add_exit(block, code[address])
-    } else {
-      @add(code[address], :original)
-    }
-
+    if address == block.end - 1 { @adjust_before_exit(block) }
+    @add_original(code[address])
     @origin = address + 1
   }
 
   @extents.push(Extent { top, last: @code.size - 1 })
   @stage = :entering
+  if block.exit == :calls and block.target is some(callee) {
+    @expected = @signatures[callee].returning
+  }
+
   if block.next is some(next) { @adjust_to(@signatures[next].arriving) }
 }
 
-fn Weaver.add_exit(edit self, block: Block, instruction: Instruction) {
-  if block.target is some(target) {
-    if block.exit != :branches { @adjust_to(@signatures[target].arriving) }
-    @links.push(Link { address: @code.size, target })
-    @add(instruction, :original)
-    if block.exit == :calls { @expected = @signatures[target].returning }
-  } else {
-    if block.exit == :returns { @adjust_to(@signatures[@block].returning) }
-    @add(instruction, :original)
+fn Weaver.adjust_before_exit(edit self, block: Block) {
+  if block.exit == :returns { @adjust_to(@signatures[@block].returning) }
+  if block.exit is :jumps | :calls and block.target is some(target) {
+    @adjust_to(@signatures[target].arriving)
   }
 }
 
-fn Weaver.add_detour(edit self, branch: Link, original_start: Size, hardened_start: Size) {
+fn Weaver.add_original(edit self, instruction: Instruction) {
+  if instruction.op.operands == :address {
+    @links.push(Link { address: @code.size, target: @block_of[instruction.value] })
+  }
+
+  @add(instruction, :original)
+}
+
+fn Weaver.resolve(edit self, link: Link) {
+  if @code[link.address].op.flow == :branches and @blocks[link.target].is_merge() {
+    @add_detour(link)
+  } else {
+    @code[link.address].value = u16(@extents[link.target].top)
+  }
+}
+
+fn Weaver.add_detour(edit self, branch: Link) {
   @code[branch.address].value = u16(@code.size)
   @block = @notes[branch.address].block
-  @origin = original_start
+  @origin = @blocks[branch.target].start
   @expected = @notes[branch.address].expected
   @adjust_to(@signatures[branch.target].arriving)
-  @add(Instruction { op: :jmp, value: u16(hardened_start) }, :detour_jump)
+  @add(Instruction { op: :jmp, value: u16(@extents[branch.target].top) }, :detour_jump)
 }
 
 fn Weaver.adjust_to(edit self, wanted: u16) {
