@@ -1,10 +1,11 @@
 // Chooses what the signature register holds at each place in the program.
 import ./blocks { Block }
 
-pub data Signature {
-  inside: u16,     // the block's own signature
-  arriving: u16,   // what every route into the block has to bring
-  returning: u16,  // what every `ret` of the block's routine has to leave
+// Each list has one value for each block.
+pub data Values {
+  signatures: List<u16>,  // the block's own
+  arriving: List<u16>,    // what every route into the block has to bring
+  returning: List<u16>,   // what every `ret` of the block's routine has to leave
 }
 
 // Hands out each nonzero value once. Zero is kept for the reset and for faults.
@@ -24,14 +25,11 @@ fn scatter(number: u16) -> u16 {
   number *% 0x9e37
 }
 
-pub fn assign(blocks: [Block]) -> List<Signature> {
-  var supply = Supply {}, signatures = List<Signature>()
-  for _ in blocks {
-    inside = supply.fresh()
-    signatures.push(Signature { inside, arriving: inside, returning: 0 })
-  }
+pub fn assign(blocks: [Block]) -> Values {
+  var supply = Supply {}
+  signatures = List.filled_by(blocks.size, _ => supply.fresh())
 
-  var returning = List.filled(blocks.size, u16(0))
+  var by_routine = List.filled(blocks.size, u16(0))
   for block in blocks {
     routine = match block.exit {
       :returns => block.routine
@@ -39,19 +37,20 @@ pub fn assign(blocks: [Block]) -> List<Signature> {
       else => continue
     }
 
-    if returning[routine] == 0 { returning[routine] = supply.fresh() }
+    if by_routine[routine] == 0 { by_routine[routine] = supply.fresh() }
   }
 
+  returning = blocks.map(block => by_routine[block.routine])
+
   // A block with one route in takes what that route brings, and needs no adjustment.
+  var arriving = copy signatures
   for index, block in blocks {
-    inside = signatures[index].inside
-    signatures[index].returning = returning[block.routine]
-    if block.target is some(target) { signatures[target].arriving = inside }
+    if block.target is some(target) { arriving[target] = signatures[index] }
     if block.next is some(next) {
-      signatures[next].arriving = if block.exit == :calls {
-        returning[blocks[callee(block)].routine]
+      arriving[next] = if block.exit == :calls {
+        returning[callee(block)]
       } else {
-        inside
+        signatures[index]
       }
     }
   }
@@ -61,13 +60,13 @@ pub fn assign(blocks: [Block]) -> List<Signature> {
   // the register, so the blocks that they lead to have no choice.
   for index, block in blocks {
     if index == 0 or block.is_handler {
-      signatures[index].arriving = 0
+      arriving[index] = 0
     } else if block.is_merge() {
-      signatures[index].arriving = supply.fresh()
+      arriving[index] = supply.fresh()
     }
   }
 
-  signatures
+  Values { signatures, arriving, returning }
 }
 
 fn callee(block: Block) -> Size { block.target else panic("a call has a target") }

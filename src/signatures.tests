@@ -12,10 +12,11 @@ test "no block, merge or routine shares its value, in a program that nearly fill
 
   all_blocks = blocks.split(code)
   var values: List<u16> = [0]
-  for index, signature in assign(all_blocks) {
-    values.push(signature.inside)
-    if all_blocks[index].is_merge() { values.push(signature.arriving) }
-    if all_blocks[index].exit == :returns { values.push(signature.returning) }
+  assigned = assign(all_blocks)
+  for index, block in all_blocks {
+    values.push(assigned.signatures[index])
+    if block.is_merge() { values.push(assigned.arriving[index]) }
+    if block.exit == :returns { values.push(assigned.returning[index]) }
   }
 
   expect values.size == 5 * count + 2 and Set.of(values).size == values.size

@@ -8,7 +8,7 @@
 // detour after the last block, which adjusts and then jumps there.
 import ./blocks { Block }
 import ./isa { Instruction, Register }
-import ./signatures { Signature }
+import ./signatures { Values }
 
 pub type Role = original | update | adjustment | detour_jump | check
 
@@ -67,7 +67,7 @@ type Weaver {
   blocks: [Block],
   block_of: List<Size>,
   register: Register,
-  signatures: List<Signature>,
+  values: Values,
   code: List<Instruction> = [],
   notes: List<Note> = [],
   extents: List<Extent> = [],
@@ -94,16 +94,15 @@ pub fn weave(
   var block_of = List<Size>()
   for index, block in blocks { block_of.grow_to(block.end, index) }
 
-  var weaver = Weaver { blocks, block_of, register, signatures: signatures.assign(blocks) }
+  var weaver = Weaver { blocks, block_of, register, values: signatures.assign(blocks) }
   for index in 0..blocks.size { weaver.add_block(index, code, has_check) }
   for link in replace(edit weaver.links, []) { weaver.resolve(link) }
 
-  inside = weaver.signatures.map(signature => signature.inside)
   Hardened {
     code: take weaver.code,
     notes: take weaver.notes,
     register,
-    signatures: inside,
+    signatures: take weaver.values.signatures,
     extents: take weaver.extents,
     block_of: take weaver.block_of,
   }
@@ -111,16 +110,16 @@ pub fn weave(
 
 fn Weaver.add_block(edit self, index: Size, code: [Instruction], has_check: [Bool]) {
   block = @blocks[index]
-  signature = @signatures[index]
+  signature = @values.signatures[index]
   top = @code.size
   @block = index
   @origin = block.start
-  @expected = signature.arriving
-  @change_to(signature.inside, :update)
+  @expected = @values.arriving[index]
+  @change_to(signature, :update)
   @stage = :signed
   for address in block.start..block.end {
     if has_check[address] {
-      @add(Instruction { op: :check, a: @register, value: signature.inside }, :check)
+      @add(Instruction { op: :check, a: @register, value: signature }, :check)
       @stage = :checked
     }
 
@@ -131,17 +130,15 @@ fn Weaver.add_block(edit self, index: Size, code: [Instruction], has_check: [Boo
 
   @extents.push(Extent { top, last: @code.size - 1 })
   @stage = :entering
-  if block.exit == :calls and block.target is some(callee) {
-    @expected = @signatures[callee].returning
-  }
+  if block.exit == :calls and block.target is some(callee) { @expected = @values.returning[callee] }
 
-  if block.next is some(next) { @adjust_to(@signatures[next].arriving) }
+  if block.next is some(next) { @adjust_to(@values.arriving[next]) }
 }
 
 fn Weaver.adjust_before_exit(edit self, block: Block) {
-  if block.exit == :returns { @adjust_to(@signatures[@block].returning) }
+  if block.exit == :returns { @adjust_to(@values.returning[@block]) }
   if block.exit is :jumps | :calls and block.target is some(target) {
-    @adjust_to(@signatures[target].arriving)
+    @adjust_to(@values.arriving[target])
   }
 }
 
@@ -166,7 +163,7 @@ fn Weaver.add_detour(edit self, branch: Link) {
   @block = @notes[branch.address].block
   @origin = @blocks[branch.target].start
   @expected = @notes[branch.address].expected
-  @adjust_to(@signatures[branch.target].arriving)
+  @adjust_to(@values.arriving[branch.target])
   @add(Instruction { op: :jmp, value: u16(@extents[branch.target].top) }, :detour_jump)
 }
 
@@ -182,7 +179,7 @@ fn Weaver.change_to(edit self, wanted: u16, role: Role) {
 
 fn Weaver.add(edit self, instruction: Instruction, role: Role) {
   @code.push(instruction)
-  returning = @signatures[@block].returning
+  returning = @values.returning[@block]
   @notes.push(Note {
     role,
     block: @block,
