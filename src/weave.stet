@@ -21,9 +21,9 @@ pub type Stage =
 // What's known about one address of the hardened code, just before its instruction runs.
 pub data Note {
   role: Role,
-  block: Size,
-  origin: Size,    // the address of the next original instruction that will run
-  expected: u16,   // what the signature register holds on any legal path
+  block: Size,  // the block that holds it. An adjustment or a detour is in the one that it leaves
+  origin: Size,  // the address of the next original instruction that will run
+  expected: u16,  // what the signature register holds on any legal path
   returning: u16,  // what it will hold when this routine returns
   stage: Stage,
 }
@@ -46,10 +46,12 @@ pub fn Hardened.handlers(self) -> List<u16> {
   Set.of(arming.map(instruction => instruction.value)).keys().sorted()
 }
 
-// The block whose own instructions run next from this address.
+// The block whose own instructions run next from this address. That's the note's own block, except
+// on a detour, or at an adjustment that comes after a block's last instruction.
 pub fn Hardened.block_reached(self, address: Size) -> Size { @block_of[@notes[address].origin] }
 
-// The number of instructions that `weave` writes, apart from checks.
+// The number of instructions that `weave` writes, apart from checks. It goes by the same rule as
+// the weaver, which adjusts before each `ret` and on each route into a merge.
 pub fn size_without_checks(blocks: [Block]) -> Int {
   blocks.sum(block => {
     var added = 1
@@ -132,14 +134,12 @@ fn Weaver.add_block(edit self, index: Size, code: [Instruction], has_check: [Boo
   @stage = :entering
   if block.exit == :calls and block.target is some(callee) { @expected = @values.returning[callee] }
 
-  if block.next is some(next) { @adjust_to(@values.arriving[next]) }
+  if block.next is some(next) { @adjust_if_merge(next) }
 }
 
 fn Weaver.adjust_before_exit(edit self, block: Block) {
-  if block.exit == :returns { @adjust_to(@values.returning[@block]) }
-  if block.exit is :jumps | :calls and block.target is some(target) {
-    @adjust_to(@values.arriving[target])
-  }
+  if block.exit == :returns { @change_to(@values.returning[@block], :adjustment) }
+  if block.exit is :jumps | :calls and block.target is some(target) { @adjust_if_merge(target) }
 }
 
 fn Weaver.add_original(edit self, instruction: Instruction) {
@@ -163,12 +163,13 @@ fn Weaver.add_detour(edit self, branch: Link) {
   @block = @notes[branch.address].block
   @origin = @blocks[branch.target].start
   @expected = @notes[branch.address].expected
-  @adjust_to(@values.arriving[branch.target])
+  @change_to(@values.arriving[branch.target], :adjustment)
   @add(Instruction { op: :jmp, value: u16(@extents[branch.target].top) }, :detour_jump)
 }
 
-fn Weaver.adjust_to(edit self, wanted: u16) {
-  if @expected != wanted { @change_to(wanted, :adjustment) }
+// Any other block takes the value that its one route brings.
+fn Weaver.adjust_if_merge(edit self, target: Size) {
+  if @blocks[target].is_merge() { @change_to(@values.arriving[target], :adjustment) }
 }
 
 // The register is only ever changed by xor and never set, so once it's wrong it stays wrong.
