@@ -35,7 +35,9 @@ pub fn does_no_more_than_listed(
     if code[strayed.address].op is :write | :halt | :ret { return false }
     event = step_astray(original, hardened, readings, edit strayed)
     if not may_store and strayed.state.memory != memory_before { return false }
-    if event is :stopped(stop) | :handled(stop) { return stop.is_fault or stop == :out_of_readings }
+    if event is :stopped(stop) | :handled(stop) {
+      return stop.is_fault() or stop == :out_of_readings
+    }
 
     steps_left -= 1
   }
@@ -53,7 +55,7 @@ fn step_astray(
   proved require is_faithful(original, hardened), has_wrong_signature(hardened, strayed)
   proved require hardened.code[strayed.address].op != :ret
   claim if result is :handled(stop) {
-    stop.is_fault
+    stop.is_fault()
   } else {
     has_wrong_signature(hardened, strayed)
   }

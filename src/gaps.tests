@@ -53,7 +53,7 @@ fn is_noticed(take machine: Machine, hardened: Hardened, readings: [u16]) -> Boo
       :quiet => {}
       :wrote(_) => return false
       :handled(_) => return true
-      :stopped(stop) => return stop.is_fault
+      :stopped(stop) => return stop.is_fault()
     }
   }
 

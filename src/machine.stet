@@ -4,17 +4,20 @@ import ./isa { Instruction, Op }
 pub const memory_words = 1024
 pub const max_call_depth = 64
 
-// A fault's handler is given its number. Zero is what a reset leaves, so no fault has that.
-pub table Stop    | message: Str                  | is_fault: Bool | number: u16 {
-  halted          | "halted"                      | false          | 0
-  out_of_readings | "ran out of readings"         | false          | 0
-  out_of_steps    | "ran out of steps"            | false          | 0
-  check_tripped   | "a check tripped"             | true           | 1
-  outside_image   | "left the image"              | true           | 2
-  outside_memory  | "reached outside data memory" | true           | 3
-  stack_full      | "called too deep"             | true           | 4
-  stack_empty     | "returned with no caller"     | true           | 5
+// The faults are the stops that have a number, which their handler is given. Zero is what a reset
+// leaves, so no fault has that.
+pub table Stop    | message: Str                  | fault_number: u16? {
+  halted          | "halted"                      | none
+  out_of_readings | "ran out of readings"         | none
+  out_of_steps    | "ran out of steps"            | none
+  check_tripped   | "a check tripped"             | 1
+  outside_image   | "left the image"              | 2
+  outside_memory  | "reached outside data memory" | 3
+  stack_full      | "called too deep"             | 4
+  stack_empty     | "returned with no caller"     | 5
 }
+
+pub fn Stop.is_fault(self) -> Bool { @fault_number is not none }
 
 pub data Write { device: u16, value: u16 }
 
@@ -44,7 +47,8 @@ pub fn Machine.step(edit self, code: [Instruction], readings: [u16]) -> Event {
   // A handler is told which fault it was, whatever the machine held.
   claim (result is :handled(_)) == (old @handler is not none and fault_due(old self, code) != 0)
   claim if result is :handled(fault) {
-    @state.registers[0] == fault_due(old self, code) and fault.number == fault_due(old self, code)
+    @state.registers[0] == fault_due(old self, code)
+      and fault.fault_number == fault_due(old self, code)
   }
 
   // Nothing else takes r0 away from the program, or shows it a fault that never happened.
@@ -53,9 +57,9 @@ pub fn Machine.step(edit self, code: [Instruction], readings: [u16]) -> Event {
   }
 
   event = @attempt(code, readings)
-  if event is :stopped(stop) and stop.is_fault and @handler is some(handler) {
+  if event is :stopped(stop) and stop.fault_number is some(number) and @handler is some(handler) {
     @restart_at(handler)
-    @state.registers[isa.fault_register] = stop.number
+    @state.registers[isa.fault_register] = number
     return :handled(stop)
   }
 

@@ -96,7 +96,7 @@ fn simulate_image(image: Path, options: Run) -> u8 {
 
     if stray is not none and not ending.has_strayed { print("the stray jump never happened\n") }
     print("{ending.stop.message} at address {ending.address}\n")
-    if ending.stop.is_fault { exit_code = 3 }
+    if ending.stop.is_fault() { exit_code = 3 }
   })
 
   exit_code
