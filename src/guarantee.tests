@@ -62,7 +62,7 @@ test "a program runs the same whichever one register it leaves free" (seed: Int)
 
     code.push(Instruction { op: :halt })
     if free == 0 and has_handler {
-      expect harden(code, 1000) fails :only_fault_register
+      expect harden(code, 1000) fails :handler_needs_r0
     } else {
       expect harden(code, 1000).register == free
       expect runs_the_same(code, 1000, samples.readings, 200)

@@ -9,7 +9,7 @@ import ./weave { Hardened }
 pub type Refusal =
   | already_has_checks
   | no_free_register
-  | only_fault_register
+  | handler_needs_r0
   | over_budget(needed: Int, budget: Int)
   | over_memory(needed: Int)
 
@@ -18,7 +18,7 @@ Refusal is Shown {
     match self {
       :already_has_checks => "the image has checks in it already"
       :no_free_register => "the program uses every register, and the signature needs one"
-      :only_fault_register => "the program uses every register, and the signature needs one: with an onfault, r0 holds the fault's number"
+      :handler_needs_r0 => "the program uses every register, and the signature needs one: with an onfault, r0 holds the fault's number"
       :over_budget(needed, budget) => "not enough space: checking the blocks that write to devices takes {needed} bytes, and the budget is {budget}"
       :over_memory(needed) => "not enough space: the hardened image needs at least {needed} bytes, and code memory holds {isa.max_image_bytes}"
     }
@@ -46,17 +46,20 @@ pub fn harden(code: [Instruction], budget: Size) -> Hardened {
   hardened
 }
 
-// Returns the highest register that the program doesn't need.
+// Returns the highest register that the program never names.
 fn free_register(code: [Instruction]) -> Register {
   for register in reverse 0..isa.register_count {
-    if not code.any(instruction => instruction.needs(register)) { return register }
+    if code.any(instruction => instruction.names(register)) { continue }
+
+    // A fault would overwrite the signature with its number, and r0 is the last register to try.
+    if register == isa.fault_register and code.any(instruction => instruction.op == :onfault) {
+      fail Refusal.handler_needs_r0
+    }
+
+    return register
   }
 
-  if code.any(instruction => instruction.names(isa.fault_register)) {
-    fail Refusal.no_free_register
-  }
-
-  fail Refusal.only_fault_register
+  fail Refusal.no_free_register
 }
 
 // Returns how many checks fit in both the budget and the memory that other instructions leave.

@@ -56,7 +56,7 @@ test "a program with a handler never has its signature in r0" {
 
   // A wrong jump can land on an `onfault` that no legal route reaches.
   for rest in ["onfault 0\nhalt", "halt\nonfault 0\nhalt"] {
-    expect harden(assemble(r2_to_r15 + "shr r1\n{rest}"), 0) fails Refusal.only_fault_register
+    expect harden(assemble(r2_to_r15 + "shr r1\n{rest}"), 0) fails Refusal.handler_needs_r0
     expect harden(assemble(r2_to_r15 + "mov r0, r1\n{rest}"), 0) fails Refusal.no_free_register
   }
 }
