@@ -40,33 +40,38 @@ data Uses {
   is_passed_by_call: Bool = false,
 }
 
-// The values are in the order that the code first leaves them, which the routines' lines follow.
+// Covers zero and each value that a `call` passes or gets back, if some block leaves it. They're in
+// the order that the code first leaves them, which the routines' lines follow.
 fn uses_by_value(hardened: Hardened) -> Map<u16, Uses> {
+  Hardened { code, notes, .. } = hardened
+  var wanted = Set.of([u16(0)])
+  for address, instruction in code {
+    if instruction.op == :call {
+      wanted.extend([notes[address].expected, notes[address + 1].expected])
+    }
+  }
+
   var by_value = Map<u16, Uses>()
-  for address, note in hardened.notes {
-    if note.role is :update | :adjustment {
-      left = note.expected ^ hardened.code[address].value
+  for address, note in notes {
+    if note.role is not :update | :adjustment { continue }
+    left = note.expected ^ code[address].value
+    if wanted.has(left) {
       by_value.get_or_insert(left, Uses {}).left_by.push(note.block)
     }
   }
 
-  // A block can leave a value twice, since its detour comes after the last block.
+  // The detours come after the last block, so a block can be out of order, or be there twice.
   for _, edit uses in by_value {
     uses.left_by.sort()
     uses.left_by.dedup()
   }
 
-  for address, note in hardened.notes {
-    op = hardened.code[address].op
-    if note.role == :update or op is :call | :jmp {
-      by_value.get_or_insert(note.expected, Uses {}).entrances.push(address)
-    }
-
-    if op == :call {
-      by_value.get_or_insert(note.expected, Uses {}).is_passed_by_call = true
-      returned = hardened.notes[address + 1].expected
-      by_value.get_or_insert(returned, Uses {}).return_sites.push(address + 1)
-    }
+  for address, note in notes {
+    edit uses = by_value.get(note.expected) else continue
+    op = code[address].op
+    if note.role == :update or op is :call | :jmp { uses.entrances.push(address) }
+    if op == :call { uses.is_passed_by_call = true }
+    if address > 0 and code[address - 1].op == :call { uses.return_sites.push(address) }
   }
 
   by_value
@@ -78,9 +83,7 @@ fn routine_lookalikes(hardened: Hardened, by_value: Map<u16, Uses>) -> List<Look
   var found = List<Lookalike>()
   for _, uses in by_value {
     if uses.is_passed_by_call { found.append(to_entrances(hardened, :same_callee, uses)) }
-
-    // A routine with no `ret` has places to return to, but no block that leaves their value.
-    if uses.left_by.is_empty() or uses.return_sites.is_empty() { continue }
+    if uses.return_sites.is_empty() { continue }
     to = uses.return_sites.map(address => Landing.at(address))
     found.push(Lookalike { likeness: :same_return, from: uses.left_by, to })
   }
@@ -93,7 +96,7 @@ fn routine_lookalikes(hardened: Hardened, by_value: Map<u16, Uses>) -> List<Look
 fn zero_lookalikes(hardened: Hardened, by_value: Map<u16, Uses>) -> List<Lookalike> {
   if hardened.handlers().all(address => address == 0) { return [] }
 
-  zero = by_value.get(0) else panic("the first block takes zero")
+  zero = by_value.get(0) else return []
   to_entrances(hardened, :same_zero, zero)
 }
 
@@ -101,7 +104,7 @@ fn zero_lookalikes(hardened: Hardened, by_value: Map<u16, Uses>) -> List<Lookali
 fn to_entrances(hardened: Hardened, likeness: Likeness, uses: Uses) -> List<Lookalike> {
   // If just one block leaves the value, a jump to its own `call` or `jmp` isn't between blocks.
   places = uses.entrances.filter(address => uses.left_by != [hardened.notes[address].block])
-  if uses.left_by.is_empty() or places.is_empty() { return [] }
+  if places.is_empty() { return [] }
   [Lookalike { likeness, from: uses.left_by, to: places.map(address => Landing.at(address)) }]
 }
 
