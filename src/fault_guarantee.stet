@@ -42,7 +42,7 @@ pub fn recovers_from_any_fault(
         if hardened.register == 0 { return false }
 
         var plain = Machine { address: handler, state: kept }
-        plain.state.registers[0] = fault.fault_number else return false
+        plain.state.registers[0] = fault.fault_number
         if not stay_in_step(original, hardened, readings, plain, copy twin, steps) { return false }
       }
       :stopped(stop) => if stop.is_fault() and armed is not none { return false }

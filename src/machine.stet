@@ -4,12 +4,12 @@ import ./isa { Instruction, Op }
 pub const memory_words = 1024
 pub const max_call_depth = 64
 
-// The faults are the stops that have a number, which their handler is given. Zero is what a reset
-// leaves, so no fault has that.
-pub table Stop    | message: Str                  | fault_number: u16? {
-  halted          | "halted"                      | none
-  out_of_readings | "ran out of readings"         | none
-  out_of_steps    | "ran out of steps"            | none
+// A fault's handler is given its number. Zero is what a reset leaves, so it marks a stop that isn't
+// a fault. An optional in its place made the simulator 5% slower.
+pub table Stop    | message: Str                  | fault_number: u16 {
+  halted          | "halted"                      | 0
+  out_of_readings | "ran out of readings"         | 0
+  out_of_steps    | "ran out of steps"            | 0
   check_tripped   | "a check tripped"             | 1
   outside_image   | "left the image"              | 2
   outside_memory  | "reached outside data memory" | 3
@@ -17,7 +17,7 @@ pub table Stop    | message: Str                  | fault_number: u16? {
   stack_empty     | "returned with no caller"     | 5
 }
 
-pub fn Stop.is_fault(self) -> Bool { @fault_number is not none }
+pub fn Stop.is_fault(self) -> Bool { @fault_number != 0 }
 
 pub data Write { device: u16, value: u16 }
 
@@ -57,9 +57,9 @@ pub fn Machine.step(edit self, code: [Instruction], readings: [u16]) -> Event {
   }
 
   event = @attempt(code, readings)
-  if event is :stopped(stop) and stop.fault_number is some(number) and @handler is some(handler) {
+  if event is :stopped(stop) and stop.is_fault() and @handler is some(handler) {
     @restart_at(handler)
-    @state.registers[isa.fault_register] = number
+    @state.registers[isa.fault_register] = stop.fault_number
     return :handled(stop)
   }
 
