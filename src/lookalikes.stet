@@ -116,12 +116,7 @@ fn mistimed_routes(hardened: Hardened) -> List<Lookalike> {
     starts = route_starts(hardened, extent).filter(start => hardened.block_reached(start) != block)
     if starts.is_empty() { continue }
 
-    to = starts.map(start => if is_adjustment(hardened, start) {
-      Landing.via(start)
-    } else {
-      :at(start)
-    })
-
+    to = starts.map(start => route_landing(hardened, start))
     writes = hardened.code[extent.top..=extent.last].any(instruction => instruction.op == :write)
     found.push(Lookalike { likeness: :own_route(writes), from: [block], to })
   }
@@ -142,13 +137,17 @@ fn route_starts(hardened: Hardened, extent: Extent) -> List<Size> {
     :branches => [min(next, exit.value), max(next, exit.value)]
     :continues => if is_adjustment(hardened, next) { [] } else { [next] }
     :jumps => {
-      // Skipping it is harmless.
+      // Skipping a lone `jmp` changes nothing.
       is_lone = hardened.notes[top].origin == hardened.notes[last].origin
       if is_lone or is_adjustment(hardened, last - 1) { [] } else { [exit.value] }
     }
     :calls | :returns => []  // Their routine's lines give these.
     :halts => []
   }
+}
+
+fn route_landing(hardened: Hardened, start: Size) -> Landing {
+  if is_adjustment(hardened, start) { :via(start) } else { :at(start) }
 }
 
 fn is_adjustment(hardened: Hardened, address: Size) -> Bool {
