@@ -5,10 +5,35 @@ import ./harden
 import ./isa { Instruction }
 import ./main { harden_source, with_tool }
 
+const readme: Str = embed "../README.md"
+const fire: Str = embed "../examples/fire.s"
+const zero: Str = embed "../examples/zero.s"
 const heater: Str = embed "../examples/heater.s"
 const heater_report: Str = embed "../examples/heater.report"
 const antenna: Str = embed "../examples/antenna.s"
 const beacon: Str = embed "../examples/beacon.s"
+
+// Whether README.md has just this text as an indented block.
+fn is_shown(text: Str) -> Bool {
+  lines = text.lines().map(line => if line.is_empty() { "" } else { "    {line}" })
+  readme.contains("\n\n{lines.join("\n")}\n\n")
+}
+
+fn expect_shown_run(arguments: Str, exit_code: u8) {
+  ended = run_command("run {arguments}")
+  expect ended.exit_code == exit_code and is_shown(ended.stdout)
+}
+
+test "the first example prints what README.md shows" with scenarios {
+  expect is_shown(fire.cut('\n').1 else panic("the program follows a comment"))
+  with_tool(() => {
+    expect is_shown(harden_source(fire))
+    expect_shown_run("hard -r 165", 0)
+    expect_shown_run("image -r 0 --stray 0 3", 0)
+    expect_shown_run("hard -r 0 --stray 1 6", 3)
+    expect run_command("list hard").stdout.lines().all(line => readme.contains("    {line}"))
+  })
+}
 
 test "the hardened example writes what the original does, and catches a stray jump" with scenarios {
   with_tool(() => {
@@ -67,15 +92,6 @@ test "the example's handler sends its fault's number over the radio" with scenar
 }
 
 test "a handler that counts on r0 being zero writes its fault's number to the wire" with scenarios {
-  source = """
-    onfault safe
-    read r1, 5
-    load r2, r1
-    jmp wait
-    wait: jz 0
-    safe: write r0, 6
-    halt
-    """
   expected = """
     3 blocks, with the signature in r15.
     The image grew from 28 to 68 bytes.
@@ -104,8 +120,9 @@ test "a handler that counts on r0 being zero writes its fault's number to the wi
 
     """
   with_tool(() => {
-    expect harden_source(source) == expected
+    expect harden_source(zero) == expected
     expect run_command("run hard -r 2000 --stray 4 0") == CommandResult { stdout: fired }
+    expect_shown_run("hard -r 2000", 0)
   })
 }
 
@@ -126,8 +143,8 @@ test "a bit that stays flipped leaves the wire on, as README.md warns" with scen
 }
 
 test "what's left of an older image passes its checks, as README.md warns" with scenarios {
-  fire = "read r1, 5\ncmpi r1, 165\njz fire\nhalt\nfire: set r0, 1\nwrite r0, 6\nhalt"
-  older = harden.harden(assembler.assemble(fire), 1000).code
+  wired = "read r1, 5\ncmpi r1, 165\njz fire\nhalt\nfire: set r0, 1\nwrite r0, 6\nhalt"
+  older = harden.harden(assembler.assemble(wired), 1000).code
   newer = harden.harden(assembler.assemble("read r1, 4\nwrite r1, 3\nhalt"), 1000).code
   with_tool(() => {
     write_file("copied", isa.encode(newer + older[newer.size..]))
