@@ -9,9 +9,9 @@ number, its *signature*. It adds instructions that keep the running block's sign
 register, and *checks* that stop the program with a *fault* if the register is wrong. Then it lists
 the wrong jumps that could still go unnoticed. An assembler and a simulator come with it.
 
-It's proved that, when no jump goes wrong, a hardened program does what the original did and trips no
-check. That the list of wrong jumps is complete is only tested. [How sure is it?](#how-sure-is-it) has
-the details.
+Every build is audited. It's proved that an image which passes the audit does what the original did
+and trips no check, so long as no jump goes wrong. That the list of wrong jumps is complete is only
+tested. [How sure is it?](#how-sure-is-it) has the details.
 
 **Code memory needs its own protection,** such as error correction. Hardening guards against a jump
 that goes wrong once, and a bit that stays flipped in code memory can get past every check.
@@ -92,7 +92,8 @@ other option that's given twice, even with the same value, is a problem with the
 A *route* is a way that the program is meant to get from one block to another: by a jump, by either
 way of a branch, by a call or a return, or by running on. A reset is a route into the first block. A
 fault is a route into a *handler*, which is a block that an `onfault` instruction
-[names for it](#handling-a-fault). A *merge* is a block with more than one route into it, as `done` is.
+[names for it](#handling-a-fault). A *merge* is a block with more than one route into it, such as
+`done` in the example.
 
 - **An update** at the top of each block turns the value that arrives into the block's signature.
 - **An adjustment** on each route into a merge makes those routes all bring one value, and one before
@@ -149,10 +150,10 @@ go unnoticed. The addresses are the hardened image's. The lines below come from 
 
     any block -> b6 at 23-24: can halt before a check
 
-A jump to one of these addresses can write, halt, return or loop forever before it meets a check. Each
-such address is a *gap*. A larger budget closes most gaps, but nothing stops a jump straight onto a
-`write` or a `halt`. The list errs on the safe side: a wrong jump that returns may well be caught in
-the caller.
+An address on an "any block" line is a *gap*. A jump to one of these can write, halt, return or loop
+forever before it meets a check. A larger budget closes most such gaps, but nothing stops a jump
+straight onto a `write` or a `halt`. The list errs on the safe side: a wrong jump that returns may well
+be caught in the caller.
 
     any block -> b1 at 8-10: can store to memory before a check
 
@@ -162,7 +163,7 @@ Only a program with an `onfault` gets these lines, and any `store` counts, wheth
 ever loaded. An address that's on another "any block" line isn't named again, though it may be able to
 store too.
 
-    b0, b1 -> b0 at 2, b1 at 5, b3 at 8: the signature fits each way into this routine
+    b3, b5, b7 -> b3 at 15, b5 at 22, b7 at 25, b7 at 39: the signature fits each way into this routine
     b8 -> b4 at 16, b6 at 23: the signature fits each place that this routine returns to
 
 A *routine* is all the blocks that are joined without a call or a return, such as a subroutine. From
@@ -191,9 +192,9 @@ with these. The line only appears if some handler isn't the first block.
 Apart from those stores, any fault counts as noticing a wrong jump, so what a handler then does is no
 gap.
 
-A jump that skips only added instructions or a `jmp`, and goes on just as the legal route would,
-changes nothing and isn't a wrong jump. So a block that's a lone `jmp` gets no such line, and nor does
-one that goes into a merge without a branch, since its route is adjusted last.
+A jump that skips only added instructions or a `jmp`, and goes on just as the proper route would,
+changes nothing and isn't a wrong jump. So a block that's a lone `jmp` gets no "wrong time" line, and
+nor does one that goes into a merge without a branch, since its route is adjusted last.
 
 Signatures also can't see a jump within a block, even one that skips a write or takes a branch's
 other way. Apart from the ways marked `via`, these aren't listed.
